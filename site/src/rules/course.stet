@@ -1,0 +1,62 @@
+// The Port Alder Marathon's course. Every place on it is given in meters from the start line.
+import ./clock { Minute }
+
+pub const course_meters = 42_195
+
+pub const mat_count = 10
+pub type Mat = Int where 0 <= it < mat_count
+pub const finish_mat: Mat = mat_count - 1
+
+// There's a timing mat at the start, at every 5 km, and at the finish.
+pub fn mat_meters(mat: Mat) -> Int {
+  if mat == finish_mat { course_meters } else { mat * 5000 }
+}
+
+pub fn mat_label(mat: Mat) -> Text {
+  if mat == 0 { "Start" } else if mat == finish_mat { "Finish" } else { "{mat * 5} km" }
+}
+
+// A water table. `drive` is the minutes that a van takes to reach it from the depot.
+pub table Station | label: Str    | meters: Int | opening_cups: Int | drive: Int {
+  ropery          | "Ropery"      | 4000        | 7500              | 24
+  chapel          | "Chapel"      | 9000        | 7500              | 22
+  tannery         | "Tannery"     | 14_000      | 7500              | 12
+  brewery         | "Brewery"     | 19_000      | 7500              | 18
+  observatory     | "Observatory" | 24_000      | 7500              | 28
+  lighthouse      | "Lighthouse"  | 29_000      | 7500              | 26
+  fish_market     | "Fish Market" | 33_000      | 7500              | 19
+  guildhall       | "Guildhall"   | 38_000      | 7500              | 11
+}
+
+// `promised` is when the city has been told that the street will be open again.
+pub table Street | label: Str      | from: Int | to: Int       | promised: Minute {
+  harbor         | "Harbor Parade" | 0         | 3500          | 9 * 60 + 40
+  ropewalk       | "Ropewalk"      | 3500      | 8000          | 10 * 60 + 20
+  chapel         | "Chapel Hill"   | 8000      | 13_000        | 11 * 60 + 5
+  north_bridge   | "North Bridge"  | 13_000    | 18_000        | 11 * 60 + 50
+  park           | "Park Drive"    | 18_000    | 23_000        | 12 * 60 + 35
+  cliff          | "Cliff Road"    | 23_000    | 28_000        | 13 * 60 + 20
+  esplanade      | "The Esplanade" | 28_000    | 34_000        | 14 * 60 + 15
+  old_bridge     | "Old Bridge"    | 34_000    | 38_500        | 14 * 60 + 55
+  high           | "High Street"   | 38_500    | course_meters | 15 * 60 + 30
+}
+
+// Rounds down, so that nothing is shown as past a place that it hasn't reached.
+pub fn kilometers(meters: Int) -> Text { "{meters / 1000}.{meters % 1000 / 100} km" }
+
+expect kilometers(3499) == "3.4 km" and kilometers(course_meters) == "42.1 km"
+expect mat_label(0) == "Start" and mat_label(8) == "40 km" and mat_label(9) == "Finish"
+
+test "the streets cover the course from end to end" {
+  var reached = 0
+  for street in Street.all {
+    expect street.from == reached and street.to > street.from
+    reached = street.to
+  }
+
+  expect reached == course_meters
+}
+
+test "the water tables are listed in the order that runners reach them" {
+  expect Station.all.is_sorted_by(station => station.meters)
+}
