@@ -18,27 +18,27 @@ pub fn mat_label(mat: Mat) -> Text {
 
 // A water table. `drive` is the minutes that a van takes to reach it from the depot.
 pub table Station | label: Str    | meters: Int | opening_cups: Int | drive: Int {
-  ropery          | "Ropery"      | 4000        | 7500              | 24
-  chapel          | "Chapel"      | 9000        | 7500              | 22
+  ropery          | "Ropery"      | 4000        | 6500              | 24
+  chapel          | "Chapel"      | 9000        | 7000              | 22
   tannery         | "Tannery"     | 14_000      | 7500              | 12
-  brewery         | "Brewery"     | 19_000      | 7500              | 18
-  observatory     | "Observatory" | 24_000      | 7500              | 28
-  lighthouse      | "Lighthouse"  | 29_000      | 7500              | 26
-  fish_market     | "Fish Market" | 33_000      | 7500              | 19
-  guildhall       | "Guildhall"   | 38_000      | 7500              | 11
+  brewery         | "Brewery"     | 19_000      | 8000              | 18
+  observatory     | "Observatory" | 24_000      | 8500              | 28
+  lighthouse      | "Lighthouse"  | 29_000      | 8500              | 26
+  fish_market     | "Fish Market" | 33_000      | 9000              | 19
+  guildhall       | "Guildhall"   | 38_000      | 9000              | 11
 }
 
 // `promised` is when the city has been told that the street will be open again.
 pub table Street | label: Str      | from: Int | to: Int       | promised: Minute {
-  harbor         | "Harbor Parade" | 0         | 3500          | 9 * 60 + 40
-  ropewalk       | "Ropewalk"      | 3500      | 8000          | 10 * 60 + 20
-  chapel         | "Chapel Hill"   | 8000      | 13_000        | 11 * 60 + 5
-  north_bridge   | "North Bridge"  | 13_000    | 18_000        | 11 * 60 + 50
-  park           | "Park Drive"    | 18_000    | 23_000        | 12 * 60 + 35
-  cliff          | "Cliff Road"    | 23_000    | 28_000        | 13 * 60 + 20
-  esplanade      | "The Esplanade" | 28_000    | 34_000        | 14 * 60 + 15
-  old_bridge     | "Old Bridge"    | 34_000    | 38_500        | 14 * 60 + 55
-  high           | "High Street"   | 38_500    | course_meters | 15 * 60 + 30
+  harbor         | "Harbor Parade" | 0         | 3500          | 9 * 60 + 45
+  ropewalk       | "Ropewalk"      | 3500      | 8000          | 10 * 60 + 25
+  chapel         | "Chapel Hill"   | 8000      | 13_000        | 11 * 60 + 10
+  north_bridge   | "North Bridge"  | 13_000    | 18_000        | 11 * 60 + 55
+  park           | "Park Drive"    | 18_000    | 23_000        | 12 * 60 + 40
+  cliff          | "Cliff Road"    | 23_000    | 28_000        | 13 * 60 + 25
+  esplanade      | "The Esplanade" | 28_000    | 34_000        | 14 * 60 + 20
+  old_bridge     | "Old Bridge"    | 34_000    | 38_500        | 15 * 60
+  high           | "High Street"   | 38_500    | course_meters | 15 * 60 + 35
 }
 
 // Rounds down, so that nothing is shown as past a place that it hasn't reached.

@@ -123,5 +123,3 @@ pub fn Field.take_signals(edit self, now: Minute) -> List<Signal> {
   @signals.retain(signal => signal.due > now)
   due
 }
-
-pub fn Field.has_signals_to_come(self) -> Bool { not @signals.is_empty() }

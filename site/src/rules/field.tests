@@ -39,7 +39,7 @@ test "a finisher whom the mat missed is reported by hand, 20 minutes later" {
   // They finish at 11:31.
   expect field.runners[0].state == :finished
   expect field.take_signals(11 * 60 + 50).size == 9
-  expect field.take_signals(11 * 60 + 51).size == 1 and not field.has_signals_to_come()
+  expect field.take_signals(11 * 60 + 51).size == 1 and field.signals.is_empty()
 }
 
 test "the console hears of a dropout from a marshal or the closing vehicle, or never" {

@@ -30,7 +30,8 @@ pub fn Schedule.delay_of(self, wave: Wave) -> Int { @gun(wave) - wave.planned }
 
 pub fn Schedule.has_gone(self, wave: Wave, now: Minute) -> Bool { now >= @gun(wave) }
 
-pub fn Schedule.is_start_clear(self, now: Minute) -> Bool { now >= @gun(:gold) + minutes_to_clear }
+// The closing vehicle gives the last wave a ten-minute start.
+pub fn Schedule.vehicle_leaves(self) -> Minute { @gun(:gold) + 10 }
 
 pub fn Schedule.can_delay(self, wave: Wave, now: Minute) -> Bool {
   not @has_gone(wave, now) and @delay_of(:gold) + delay_step <= longest_delay
