@@ -1,0 +1,105 @@
+// Where the console believes each runner is, and whom it lists as missing.
+import ./clock { Minute, Second }
+import ./course { Mat, course_meters, finish_mat, mat_count, mat_meters }
+import ./desk { Desk }
+import ./ledger { Sighting, Track }
+import ./projection { from_sighting }
+
+// `speed` is in meters a minute.
+pub data Placed { runner: Int, meters: Int, speed: F64 }
+
+// The runner should have crossed `mat` at `due`, and is now well overdue.
+pub data Missing { runner: Int, mat: Mat, due: Minute, last_seen: Sighting }
+
+pub type Whereabouts = off_course | placed(Placed) | missing(Missing)
+
+// Neither this mat nor any later one has read the runner.
+spec fn is_unseen_from(track: Track, mat: Mat) -> Bool {
+  every later in mat..mat_count { track.reads[later] is none }
+}
+
+pub fn locate(desk: Desk, runner: Int) -> Whereabouts {
+  require 0 <= runner < desk.ledger.tracks.size
+  claim match result {
+    :off_course => desk.ledger.tracks[runner].standing() != :unaccounted
+    :placed(placed) =>
+      placed.runner == runner and desk.ledger.tracks[runner].standing() == :unaccounted
+    :missing(missing) => missing.runner == runner
+      and desk.ledger.tracks[runner].standing() == :unaccounted
+      and is_unseen_from(desk.ledger.tracks[runner], missing.mat)
+  }
+
+  track = desk.ledger.tracks[runner]
+  if track.standing() != :unaccounted { return :off_course }
+  seen = track.last_seen() else panic("a runner who's unaccounted for has been seen")
+  projection = from_sighting(desk, runner, seen)
+  mat = seen.mat + 1
+  due = projection.reaches(mat_meters(mat))
+  now = F64(desk.now)
+  if now > due + grace(due - projection.minute) {
+    return :missing(Missing { runner, mat, due: due.to_int_clamped(), last_seen: seen })
+  }
+
+  // The closing vehicle would have picked them up if they were behind it.
+  least = max(mat_meters(seen.mat), desk.closure.vehicle_meters)
+  meters = projection.meters_at(now).to_int_clamped(least, course_meters)
+  :placed(Placed { runner, meters, speed: 1.0 / projection.pace })
+}
+
+// How late a runner may be at the end of a leg before they're listed as missing.
+fn grace(leg_minutes: F64) -> F64 { 3.0 + leg_minutes / 5.0 }
+
+pub data Survey { placed: List<Placed> = [], missing: List<Missing> = [] }
+
+pub fn survey(desk: Desk) -> Survey {
+  // A runner who was seen at a mat is never listed as missing at that one or an earlier one.
+  claim every missing in result.missing {
+    is_unseen_from(desk.ledger.tracks[missing.runner], missing.mat)
+  }
+
+  // Nobody is lost between the two lists.
+  claim result.placed.size + result.missing.size == desk.ledger.tally().unaccounted
+
+  var found = Survey {}
+  for runner in 0..desk.ledger.tracks.size {
+    invariant every missing in found.missing {
+      0 <= missing.runner < runner
+        and is_unseen_from(desk.ledger.tracks[missing.runner], missing.mat)
+    }
+
+    match locate(desk, runner) {
+      :placed(placed) => found.placed.push(placed)
+      :missing(missing) => found.missing.push(missing)
+      :off_course => continue
+    }
+  }
+
+  found
+}
+
+// What a runner's card says about one mat.
+pub type Passage = read(Second) | passed_unread | missing | expected(Minute) | unknown
+
+pub fn passage(desk: Desk, runner: Int, mat: Mat) -> Passage {
+  require 0 <= runner < desk.ledger.tracks.size
+  claim if result == :missing { is_unseen_from(desk.ledger.tracks[runner], mat) }
+
+  track = desk.ledger.tracks[runner]
+  if track.reads[mat] is some(second) { return :read(second) }
+  seen = track.last_seen() else return :unknown
+  if seen.mat > mat { return :passed_unread }
+
+  match locate(desk, runner) {
+    :missing(missing) if missing.mat == mat => :missing
+    :placed(_) =>
+      :expected(from_sighting(desk, runner, seen).reaches(mat_meters(mat)).to_int_clamped())
+    else => :unknown
+  }
+}
+
+// How many of these places are in each stretch of the course. The finish is in the last.
+pub fn crowd_by_stretch(places: [Int], stretch_meters: Int) -> List<Int> {
+  var counts = List.filled(course_meters / stretch_meters + 1, 0)
+  for meters in places { counts[meters / stretch_meters] += 1 }
+  counts
+}
