@@ -18,14 +18,14 @@ pub fn mat_label(mat: Mat) -> Text {
 
 // A water table. `drive` is the minutes that a van takes to reach it from the depot.
 pub table Station | label: Str    | meters: Int | opening_cups: Int | drive: Int {
-  ropery          | "Ropery"      | 4000        | 6500              | 24
-  chapel          | "Chapel"      | 9000        | 7000              | 22
-  tannery         | "Tannery"     | 14_000      | 7500              | 12
-  brewery         | "Brewery"     | 19_000      | 8000              | 18
-  observatory     | "Observatory" | 24_000      | 8500              | 28
-  lighthouse      | "Lighthouse"  | 29_000      | 8500              | 26
-  fish_market     | "Fish Market" | 33_000      | 9000              | 19
-  guildhall       | "Guildhall"   | 38_000      | 9000              | 11
+  ropery          | "Ropery"      | 4000        | 7000              | 34
+  chapel          | "Chapel"      | 9000        | 7500              | 32
+  tannery         | "Tannery"     | 14_000      | 8000              | 22
+  brewery         | "Brewery"     | 19_000      | 8500              | 26
+  observatory     | "Observatory" | 24_000      | 9000              | 32
+  lighthouse      | "Lighthouse"  | 29_000      | 9000              | 28
+  fish_market     | "Fish Market" | 33_000      | 9000              | 20
+  guildhall       | "Guildhall"   | 38_000      | 9000              | 10
 }
 
 // `promised` is when the city has been told that the street will be open again.

@@ -1,10 +1,10 @@
 import ./helpers { desk_of, wait_until }
 import ./race { Plan, replay }
 
-// 7,000 runners take a cup each from the Ropery's 6,500, if they're there before it warms up.
+// 8,000 runners, who all keep together.
 fn stampede(start: Minute, at_five_km: Minute) -> Desk {
-  var desk = desk_of(7000)
-  for runner in 0..7000 {
+  var desk = desk_of(8000)
+  for runner in 0..8000 {
     desk.hear_read(runner, 0, start * 60)
     desk.hear_read(runner, 1, at_five_km * 60)
   }
@@ -18,33 +18,34 @@ test "a table's past is worked out from the mats on either side of it" {
   ropery = outlooks(desk)[0]
 
   // It's four fifths of the way to the mat, so they passed at 08:08.
-  expect ropery.stock[18..20] == [6500, 0]
+  expect ropery.stock[18..20] == [7000, 0]
   expect ropery.cups_left == 0 and ropery.runners_to_come == 0 and ropery.dry_at is none
 }
 
 test "a table runs dry when the runners whom it can't serve arrive, unless a van beats them" {
   var desk = stampede(480, 505)
-  wait_until(edit desk, 503)
-  chapel = outlooks(desk)[1]
+  wait_until(edit desk, 528)
+  tannery = outlooks(desk)[2]
 
-  // They reach 9 km at 08:45, when it's 16.03 degrees and each wants 1.103 cups.
-  expect chapel.cups_left == 7000 and chapel.runners_to_come == 7000
-  expect chapel.dry_at == 525 and chapel.cups_short == 724 and chapel.cups_savable == 724
+  // They reach 14 km at 09:10, when it's 17.19 degrees and each wants 1.219 cups.
+  expect tannery.cups_left == 8000 and tannery.runners_to_come == 8000
+  expect tannery.dry_at == 550 and tannery.cups_short == 1750 and tannery.cups_savable == 1750
 
+  // The drive takes 22 minutes.
   var late = copy desk
-  wait_until(edit late, 504)
-  expect outlooks(late)[1].cups_savable == 0
-  expect late.obey(:send_van(:chapel)) and outlooks(late)[1].dry_at == 525
-  expect desk.obey(:send_van(:chapel)) and outlooks(desk)[1].dry_at is none
+  wait_until(edit late, 529)
+  expect outlooks(late)[2].cups_savable == 0
+  expect late.obey(:send_van(:tannery)) and outlooks(late)[2].dry_at == 550
+  expect desk.obey(:send_van(:tannery)) and outlooks(desk)[2].dry_at is none
 }
 
 test "holding a wave puts off its demand, and withdrawals take theirs away" {
-  var desk = desk_of(7000)
+  var desk = desk_of(8000)
   dry_at = outlooks(desk)[0].dry_at else panic("there are more runners than cups")
   expect desk.obey(:delay(:red)) and outlooks(desk)[0].dry_at == dry_at + 5
 
-  for runner in 0..2000 { desk.hear_withdrawal(runner) }
-  expect outlooks(desk)[0].dry_at is none and outlooks(desk)[0].runners_to_come == 5000
+  for runner in 0..2500 { desk.hear_withdrawal(runner) }
+  expect outlooks(desk)[0].dry_at is none and outlooks(desk)[0].runners_to_come == 5500
 }
 
 test "an hour ahead, the console knows to five minutes when a table will really run dry" {

@@ -13,7 +13,7 @@ pub table Morning | label: Str  | peak: Int {
 pub const warning_comes: Minute = 8 * 60 + 10
 
 const dawn_celsius = 15.0
-const hottest: Minute = 13 * 60 + 30
+const hottest: Minute = 12 * 60 + 10
 
 pub fn Morning.celsius(self, minute: Minute) -> F64 {
   progress = (F64(minute - warning_comes) / F64(hottest - warning_comes)).clamp(0.0, 1.0)
@@ -29,6 +29,6 @@ pub fn cups_a_runner(celsius: F64) -> F64 { 1.0 + 0.1 * (celsius - dawn_celsius)
 pub fn heat_stress(celsius: F64) -> F64 { max(celsius - 18.0, 0.0) }
 
 expect Morning.scorching.celsius(warning_comes) == 15.0
-expect Morning.hot.celsius(10 * 60 + 50) == 27.0
+expect Morning.hot.celsius(10 * 60 + 10) == 27.0
 expect Morning.hot.celsius(16 * 60) == 31.0
 expect cups_a_runner(25.0) == 2.0
