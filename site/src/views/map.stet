@@ -1,0 +1,58 @@
+// The map of the course, with the crowd as the console believes it to be.
+import extra/zoomable { Zoomable }
+import ./geography { on_course, stretch }
+import ./scenery { Mats, Scenery }
+import ../rehearsal
+import ../rules/course { Street }
+import ../rules/waves { Wave }
+
+pub const runners_a_dot = 3
+
+pub view CourseMap() {
+  <Zoomable label="Course map" most={4.0} fills={true} class="map">
+    <svg
+      viewBox="0 0 {geography.width} {geography.height}"
+      role="img"
+      aria-label="The course through Port Alder"
+    >
+      <Scenery/>
+      for street in Street.all { <Road street={street}/> }
+      for wave in Wave.all { <Pen wave={wave}/> <Dots wave={wave}/> }
+      <Mats/>
+    </svg>
+  </Zoomable>
+}
+
+view Road(street: Street) {
+  <path class="curb" d={stretch(street.from, street.to)}/>
+  <path class="road" d={stretch(street.from, street.to)}/>
+}
+
+// A wave waits in its pen behind the start line until its gun.
+view Pen(wave: Wave) {
+  live left = 346 + 46 * Int(wave)
+  live rows = [430, 435, 440, 445, 450].map(y => "M{@left} {y}h36").join("")
+
+  if not rehearsal.desk.schedule.has_gone(wave, rehearsal.now) {
+    <path class="pen wave-{wave.name}" d={@rows}/>
+  }
+}
+
+// A wave's dots are all one path, of strokes that have no length.
+view Dots(wave: Wave) {
+  live shown = rehearsal.crowd.placed.filter(
+    placed => placed.runner % runners_a_dot == 0
+      and rehearsal.desk.entries[placed.runner].wave == wave
+  )
+  live dots = @shown
+    .map(placed => {
+      meters = F64(placed.meters) + placed.speed * rehearsal.part_minute
+      "M{on_course(meters, aside: lane(placed.runner)).pair()}h0"
+    })
+    .join("")
+
+  <path class="dots wave-{wave.name}" d={@dots}/>
+}
+
+// Scatters runners across the road, and keeps each on the same line all the way.
+fn lane(runner: Int) -> F64 { (F64(runner) * 0.618034).floor_mod(1.0) * 15.0 - 7.5 }

@@ -1,0 +1,22 @@
+header {
+  display: flex;
+  flex-wrap: wrap;
+  align-items: center;
+  gap: 0.5rem 1.5rem;
+  padding: 0.5rem 1rem;
+  border-bottom: 1px solid var(--border);
+}
+
+h1 { font-size: 1.05rem; line-height: 1.2 }
+p { margin: 0 }
+hgroup p { color: var(--muted-foreground); font-size: 0.8rem }
+
+.clock { font-size: 2.2rem; font-weight: 700; line-height: 1 }
+
+.weather { display: grid; grid-template-columns: auto auto; align-items: center; column-gap: 0.5rem; line-height: 1.2 }
+.weather :global(svg) { grid-row: span 2; width: 1.6rem; height: 1.6rem }
+.weather.hot { color: var(--heat) }
+.weather small { color: var(--muted-foreground) }
+
+.controls { display: flex; flex-wrap: wrap; align-items: center; gap: 0.5rem; margin-left: auto }
+.play { min-width: 6rem }

@@ -1,0 +1,45 @@
+// The race clock, the temperature, and the controls for time.
+import icons { Icon }
+import ../rehearsal { Speed }
+import ../rules/clock { time_of_day }
+
+pub view TopBar() {
+  <header>
+    <hgroup>
+      <h1>"Race Day Course Control"</h1>
+      <p>"Port Alder Marathon · rehearsal"</p>
+    </hgroup>
+    <p class="clock" role="timer" aria-label="Race clock">{time_of_day(rehearsal.now)}</p>
+    <Thermometer/>
+    <div class="controls">
+      <ClockControls/>
+    </div>
+  </header>
+}
+
+view Thermometer() {
+  live celsius = rehearsal.desk.celsius()
+
+  <p class="weather" class.hot={@celsius >= 25.0}>
+    <Icon name={icons.thermometer_sun}/>
+    <strong>"{@celsius.to_fixed(0)} °C"</strong>
+    <small>"forecast high {rehearsal.desk.forecast.peak} °C"</small>
+  </p>
+}
+
+view ClockControls() {
+  <button class="play" on.click={rehearsal.toggle_clock()}>
+    if rehearsal.is_running {
+      <Icon name={icons.pause}/>"Pause"
+    } else {
+      <Icon name={icons.play}/>"Run"
+    }
+  </button>
+  <div class="segmented" role="group" aria-label="Speed">
+    for speed in Speed.all {
+      <button aria-pressed={rehearsal.speed == speed} on.click={rehearsal.set_speed(speed)}>
+        "{speed.minutes_a_second} min/s"
+      </button>
+    }
+  </div>
+}
