@@ -8,13 +8,17 @@ pub const field_size = 6000
 // `speed` is in meters a minute, and comes from the time on the runner's entry form.
 pub data Entry { wave: Wave, speed: F64 }
 
-// The quickest quarter of the entrants are in the first wave, and so on.
+// Quicker entrants tend to be in earlier waves, but plenty are seeded by a time that's out of date.
 pub fn draw(size: Size, edit rng: random.Rng) -> List<Entry> {
-  var times = List.filled_by(size, _ => hoped_for_minutes(edit rng))
-  times.sort_with((a, b) => a < b)
+  var seeded = List.filled_by(size, _ => {
+    minutes = hoped_for_minutes(edit rng)
+    (minutes.to_int_clamped() + rng.below(70), minutes)
+  })
+
+  seeded.sort_by(((seeding, _)) => seeding)
   List.filled_by(size, i => Entry {
     wave: Wave.all[i * Wave.all.size / size],
-    speed: F64(course_meters) / times[i],
+    speed: F64(course_meters) / seeded[i].1,
   })
 }
 
