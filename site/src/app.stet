@@ -1,4 +1,6 @@
+import ./views/crowd_chart { CrowdChart }
 import ./views/map { CourseMap }
+import ./views/tally { TallyStrip }
 import ./views/top_bar { TopBar }
 
 view Page() {
@@ -6,7 +8,9 @@ view Page() {
     <TopBar/>
     <main class="console">
       <div class="course">
+        <TallyStrip/>
         <CourseMap/>
+        <CrowdChart/>
       </div>
     </main>
   </div>

@@ -1,5 +1,5 @@
 import test_tabs { css, wait }
-import ./helpers { clock, open_console, run_to, text_of }
+import ./helpers { attribute_of, clock, open_console, race_at, run_to, text_of }
 
 with test_tabs
 
@@ -23,7 +23,52 @@ test "a wave leaves its pen at its gun, and shows on the map" {
   run_to(tab, "08:05")
 
   // About 1,430 of its 1,500 entrants came and were read at the start, and a dot is 3 of them.
-  dots = (tab.attribute(css(".dots.wave-red"), "d") else "").bytes.count(byte => byte == 'M')
+  dots = attribute_of(tab, ".dots.wave-red", "d").bytes.count(byte => byte == 'M')
   expect 460 <= dots <= 495
   expect tab.count(css(".pen")) == 3 and tab.attribute(css(".dots.wave-blue"), "d") == ""
+}
+
+fn numbers_in(text: Str) -> List<Int> {
+  text.replace(",", "").words().list().filter_map(word => word.to_int())
+}
+
+test "the tally balances, and agrees with the real runners" {
+  set_time_limit(120s)
+  tab = open_console()
+  expect text_of(tab, ".tally .count") == "0 | 0 | 0 | 0"
+  run_to(tab, "11:00")
+  [starters, finishers, withdrawals, unaccounted] =
+    numbers_in(text_of(tab, ".tally .count")) else panic("four figures")
+  expect starters == finishers + withdrawals + unaccounted
+  expect numbers_in(text_of(tab, ".tally .detail")).sum() == unaccounted
+
+  // The desk hears of a few finishers and of many dropouts only later.
+  runners = race_at(11 * 60).field.runners
+  expect starters == runners.count(runner => runner.state != :absent)
+  expect 0 <= runners.count(runner => runner.state == :finished) - finishers <= 3
+  expect 0 < withdrawals < runners.count(runner => runner.state == :withdrawn)
+}
+
+// The height of each bar in one of the chart's paths.
+fn bars(path: Str) -> List<Int> {
+  path.split('V').list().filter_map(part => part.strip_suffix("h500")?.to_int()).map(y => -y)
+}
+
+test "the chart shows the estimated crowd, and the real one on request" {
+  tab = open_console()
+  expect text_of(tab, ".thickest") == "Nobody is on the course."
+  run_to(tab, "08:40")
+  estimate = bars(attribute_of(tab, ".layer.wave-gold", "d"))
+  expect estimate.sum() == numbers_in(text_of(tab, ".tally .detail"))[0]
+
+  // Green left ten minutes ago, so it's the thickest, and has gone 1 to 1.5 km.
+  expect estimate.max() == estimate[2] and bars(attribute_of(tab, ".layer.wave-blue", "d"))[2] == 0
+  expect text_of(tab, ".thickest")
+    == "Thickest at 1.0 km, with {estimate[2].with_commas()} in 500 m"
+
+  expect tab.count(css(".truth")) == 0
+  tab.click("Compare with the real runners")
+  runners = race_at(8 * 60 + 40).field.runners
+  expect bars(attribute_of(tab, ".truth", "d"))[8]
+    == runners.count(runner => runner.state == :running and 4000 <= runner.meters < 4500)
 }

@@ -1,4 +1,5 @@
 import test_tabs { BrowserTab, css, open_tab, wait }
+import ./rules/race { Given, Plan, Race, replay }
 
 // At these rates the clock moves a minute in each frame.
 pub fn open_console() -> BrowserTab {
@@ -21,4 +22,13 @@ pub fn run_to(tab: BrowserTab, time: Str) {
 
   tab.click("Pause")
   expect clock(tab) == time
+}
+
+// The race that the page opens with, played apart from the page.
+pub fn race_at(minute: Int, orders: [Given] = []) -> Race {
+  replay(Plan { morning: :hot, seed: 1 }, orders, minute)
+}
+
+pub fn attribute_of(tab: BrowserTab, selector: Str, name: Str) -> Text {
+  tab.attribute(css(selector), name) else panic("{selector} has no {name}")
 }

@@ -1,0 +1,19 @@
+.tally {
+  display: grid;
+  grid-template-columns: 1fr 1fr 1.3fr 2.4fr;
+  gap: 2.5rem;
+  margin: 0;
+  padding: 0.5rem 1rem;
+  border-radius: var(--radius);
+  background: var(--panel);
+}
+
+.tally > div { position: relative; display: flex; flex-wrap: wrap; align-items: baseline; align-content: space-between; column-gap: 0.75rem }
+.tally > div + div::before { content: "+"; position: absolute; bottom: 0; left: -1.9rem; color: var(--muted-foreground); font-size: 1.4rem }
+.tally > div:nth-child(2)::before { content: "=" }
+
+dt { width: 100%; color: var(--muted-foreground); font-size: 0.85rem }
+dd { margin: 0 }
+.count { font-size: 1.6rem; font-weight: 700; line-height: 1.25 }
+.detail { color: var(--muted-foreground); font-size: 0.85rem }
+.missing { color: var(--caution) }
