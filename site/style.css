@@ -35,3 +35,18 @@ body { margin: 0; background: #0b1119; font-variant-numeric: tabular-nums }
 
 .course { display: flex; flex-direction: column; gap: 0.75rem; min-height: 0 }
 .map { flex: 1; min-height: 0; border-radius: var(--radius); background: var(--ground) }
+.desk { display: flex; flex-direction: column; gap: 0.75rem; min-height: 0 }
+
+.tone-water { --tone: var(--water) }
+.tone-clear { --tone: var(--clear) }
+.tone-caution { --tone: var(--caution) }
+.tone-trouble { --tone: var(--trouble) }
+.tone-done { --tone: #8494a9 }
+strong[class*="tone-"] { color: var(--tone) }
+
+.hint { margin: 0.5rem 0 0; color: var(--muted-foreground); font-size: 0.85rem }
+
+.two-lines { line-height: 1.2; white-space: nowrap }
+.two-lines small { display: block; color: var(--muted-foreground); font-size: 0.8rem }
+
+.compact :is(th, td) { height: auto; padding: 0.3rem 0.5rem; vertical-align: middle }

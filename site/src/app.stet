@@ -2,6 +2,7 @@ import ./views/crowd_chart { CrowdChart }
 import ./views/map { CourseMap }
 import ./views/tally { TallyStrip }
 import ./views/top_bar { TopBar }
+import ./views/water_panel { WaterPanel }
 
 view Page() {
   <div class="app dark">
@@ -12,6 +13,7 @@ view Page() {
         <CourseMap/>
         <CrowdChart/>
       </div>
+      <aside class="desk"><WaterPanel/></aside>
     </main>
   </div>
 }

@@ -1,4 +1,6 @@
 // The rehearsal that's on the screen, and the clock that drives it.
+import ./rules/desk { Order }
+import ./rules/outlook
 import ./rules/race { Plan, Race }
 import ./rules/survey { survey }
 
@@ -18,6 +20,9 @@ pub var part_minute = 0.0
 pub live desk = @race.desk
 pub live now = @race.desk.now
 pub live crowd = survey(@race.desk)
+pub live outlooks = outlook.outlooks(@race.desk)
+
+pub fn give(order: Order) { _ = @race.give(order) }
 
 pub fn toggle_clock() { @is_running = not @is_running }
 

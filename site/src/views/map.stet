@@ -1,6 +1,7 @@
 // The map of the course, with the crowd as the console believes it to be.
 import extra/zoomable { Zoomable }
 import ./geography { on_course, stretch }
+import ./map_water { Water }
 import ./scenery { Mats, Scenery }
 import ../rehearsal
 import ../rules/course { Street }
@@ -19,6 +20,7 @@ pub view CourseMap() {
       for street in Street.all { <Road street={street}/> }
       for wave in Wave.all { <Pen wave={wave}/> <Dots wave={wave}/> }
       <Mats/>
+      <Water/>
     </svg>
   </Zoomable>
 }
