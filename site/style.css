@@ -37,6 +37,10 @@ body { margin: 0; background: #0b1119; font-variant-numeric: tabular-nums }
 .map { flex: 1; min-height: 0; border-radius: var(--radius); background: var(--ground) }
 .desk { display: flex; flex-direction: column; gap: 0.75rem; min-height: 0 }
 
+.desk-tabs { display: flex; flex: 1; flex-direction: column; min-height: 0; padding-top: 0.25rem; border-radius: var(--radius); background: var(--panel) }
+.desk-tabs [role="tablist"] { flex: none; margin: 0 0.6rem }
+.desk-tabs [role="tabpanel"] { position: relative; margin: 0; padding: 0.6rem; overflow: auto }
+
 .tone-water { --tone: var(--water) }
 .tone-clear { --tone: var(--clear) }
 .tone-caution { --tone: var(--caution) }
@@ -44,9 +48,13 @@ body { margin: 0; background: #0b1119; font-variant-numeric: tabular-nums }
 .tone-done { --tone: #8494a9 }
 strong[class*="tone-"] { color: var(--tone) }
 
-.hint { margin: 0.5rem 0 0; color: var(--muted-foreground); font-size: 0.85rem }
+.hint { margin: 0.5rem 0.5rem 0; color: var(--muted-foreground); font-size: 0.85rem }
 
 .two-lines { line-height: 1.2; white-space: nowrap }
 .two-lines small { display: block; color: var(--muted-foreground); font-size: 0.8rem }
 
 .compact :is(th, td) { height: auto; padding: 0.3rem 0.5rem; vertical-align: middle }
+.compact, .compact tr { --background: var(--panel); --row-background: var(--panel) }
+
+.wave-name { color: var(--wave) }
+.button-pair { display: inline-flex; gap: 0.4rem }

@@ -1,8 +1,8 @@
 import ./views/crowd_chart { CrowdChart }
+import ./views/desk_tabs { DeskTabs }
 import ./views/map { CourseMap }
 import ./views/tally { TallyStrip }
 import ./views/top_bar { TopBar }
-import ./views/water_panel { WaterPanel }
 
 view Page() {
   <div class="app dark">
@@ -13,7 +13,7 @@ view Page() {
         <CourseMap/>
         <CrowdChart/>
       </div>
-      <aside class="desk"><WaterPanel/></aside>
+      <aside class="desk"><DeskTabs/></aside>
     </main>
   </div>
 }

@@ -1,10 +1,9 @@
 import test_tabs { BrowserTab, css, open_tab, wait }
 import ./rules/race { Given, Plan, Race, replay }
 
-// At these rates the clock moves a minute in each frame.
 pub fn open_console() -> BrowserTab {
   tab = open_tab("/")
-  tab.set_frame_rate(5)
+  tab.set_frame_rate(4)
   tab
 }
 
@@ -12,16 +11,26 @@ pub fn text_of(tab: BrowserTab, selector: Str) -> Text { tab.texts(css(selector)
 
 pub fn clock(tab: BrowserTab) -> Text { text_of(tab, ".clock") }
 
-// Runs the clock up to this time, and pauses it there.
+// Runs the clock up to this time, and pauses it there. It goes five minutes a frame while it can.
 pub fn run_to(tab: BrowserTab, time: Str) {
+  tab.click("20 min/s")
   tab.click("Run")
-  for _ in 0..2000 {
-    if clock(tab) >= time { break }
-    wait(100ms)
-  }
-
+  wait_for_minute(tab, minute_of(time) - 5)
+  tab.click("2 min/s")
+  wait_for_minute(tab, minute_of(time))
   tab.click("Pause")
   expect clock(tab) == time
+}
+
+fn wait_for_minute(tab: BrowserTab, minute: Int) {
+  for _ in 0..300 {
+    if minute_of(clock(tab)) >= minute { return }
+    wait(200ms)
+  }
+}
+
+fn minute_of(time: Str) -> Int {
+  (time[..2].to_int() else panic("no hour")) * 60 + (time[3..].to_int() else panic("no minute"))
 }
 
 // The race that the page opens with, played apart from the page.
