@@ -1,11 +1,13 @@
 // The director's controls, one subject at a time.
 import widgets/tabs
+import ./streets_panel { StreetsPanel }
 import ./water_panel { WaterPanel }
 import ./waves_panel { WavesPanel }
 
 pub table Subject | label: Str {
   water           | "Water"
   waves           | "Waves"
+  streets         | "Streets"
 }
 
 var subject = Subject.water
@@ -27,6 +29,7 @@ pub view DeskTabs() {
       match @subject {
         :water => <WaterPanel/>
         :waves => <WavesPanel/>
+        :streets => <StreetsPanel/>
       }
     </tabs.Panel>
   </section>

@@ -1,6 +1,6 @@
 // The map of the course, with the crowd as the console believes it to be.
 import extra/zoomable { Zoomable }
-import ./geography { on_course, stretch }
+import ./geography { on_course, point, stretch }
 import ./map_water { Water }
 import ./scenery { Mats, Scenery }
 import ../rehearsal
@@ -21,13 +21,41 @@ pub view CourseMap() {
       for wave in Wave.all { <Pen wave={wave}/> <Dots wave={wave}/> }
       <Mats/>
       <Water/>
+      <ClosingVehicle/>
     </svg>
   </Zoomable>
 }
 
 view Road(street: Street) {
-  <path class="curb" d={stretch(street.from, street.to)}/>
-  <path class="road" d={stretch(street.from, street.to)}/>
+  live closure = rehearsal.desk.closure
+  live shape = stretch(street.from, street.to)
+
+  <path
+    class="curb"
+    class.offered={@closure.is_offered(street)}
+    class.open={@closure.is_open(street)}
+    d={@shape}
+  />
+  <path class="road" d={@shape}/>
+  if @closure.is_open(street) { <path class="traffic" d={@shape}/> }
+}
+
+view ClosingVehicle() {
+  live closure = rehearsal.desk.closure
+  live is_rolling = rehearsal.now >= rehearsal.desk.schedule.vehicle_leaves()
+  live meters =
+    F64(@closure.vehicle_meters) + F64(@closure.gear.meters_a_minute) * rehearsal.part_minute
+
+  // Until it leaves, it waits behind the last pen.
+  <g
+    class="closing-vehicle"
+    transform={(if @is_rolling { on_course(@meters) } else { point(540.0, 440.0) }).translation()}
+  >
+    <circle class="glow" r="17"/>
+    <circle r="10"/>
+    <path d="M-5 0H5"/>
+    if not @is_rolling { <text y="-24">"Closing vehicle"</text> }
+  </g>
 }
 
 // A wave waits in its pen behind the start line until its gun.

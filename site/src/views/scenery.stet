@@ -54,7 +54,7 @@ pub view Scenery() {
   <path class="park" d={parks}/>
   <path class="river" d={river}/>
   <path class="sea" d={coast}/>
-  <text class="sea-name" x="940" y="470">"Alder Bay"</text>
+  <text class="sea-name" x="830" y="500">"Alder Bay"</text>
   for station in Station.all { <path class="van-road" d={outline(van_road(station))}/> }
   for street in Street.all {
     <text class="street-name" transform={name_placement(street)}>{street.label}</text>

@@ -30,7 +30,7 @@ test "a van adds its load when it arrives, and can't be sent again until it's ba
   expect tab.texts(css(".cups"))[7] == "9,000"
   run_to(tab, "08:00")
   expect tab.texts(css(".cups"))[7] == "11,500"
-  expect tab.attribute(css(".van:last-of-type"), "transform")
+  expect tab.attribute(css(".van + .van + .van"), "transform")
     == tab.attribute(css(".at-guildhall"), "transform")
   run_to(tab, "08:19")
   expect tab.is_disabled(to_guildhall) and tab.count(css(".van.empty")) == 1

@@ -3,12 +3,14 @@ import fields
 import extra/data_table
 import ../rehearsal
 import ../rules/clock { span, time_of_day }
+import ../rules/traffic { late_streets }
 import ../rules/waves { Wave, delay_step, longest_delay }
 
 data Row { wave: Wave }
 Row is fields.Fields
 
 pub view WavesPanel() {
+  live late = late_streets(rehearsal.desk)
   live schedule = rehearsal.desk.schedule
   live columns = [
     data_table.column("wave", "Wave", sortable: false),
@@ -32,6 +34,9 @@ pub view WavesPanel() {
   </p>
   <p class="hint vehicle-leaves">
     "The closing vehicle is cleared to leave at {time_of_day(@schedule.vehicle_leaves())}."
+    if @late > 0 {
+      " At its present speed, {@late.with_noun("street", "streets")} will reopen late."
+    }
   </p>
 }
 

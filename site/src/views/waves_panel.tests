@@ -27,4 +27,8 @@ test "no wave can be held once the delays add up to an hour" {
   tab.click("Waves")
   for _ in 0..12 { tab.click("Hold Gold 5 min") }
   expect tab.is_disabled("Hold Gold 5 min") and tab.is_disabled("Hold Red 5 min")
+  expect tab.has_text(
+    css(".vehicle-leaves"),
+    "09:55. At its present speed, 9 streets will reopen late.",
+  )
 }

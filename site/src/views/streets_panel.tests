@@ -1,0 +1,43 @@
+import test_tabs { css }
+import ../helpers { open_console, run_to, text_of }
+
+with test_tabs
+
+test "a street is offered only once the vehicle has passed, and then reopens" {
+  tab = open_console()
+  tab.click("Streets")
+  run_to(tab, "09:26")
+  expect tab.texts(css(".when"))[..2] == ["due 09:27", "due 10:08"]
+  expect tab.count(css(".curb.offered")) == 0 and not tab.is_visible("Reopen Harbor Parade")
+
+  run_to(tab, "09:27")
+  expect tab.count(css(".curb.offered")) == 1 and tab.texts(css(".on-street"))[0] == "0"
+  on_streets = tab.texts(css(".on-street")).sum(text => text.replace(",", "").to_int() else 0)
+  expect text_of(tab, ".tally .detail").starts_with("{on_streets.with_commas()} on the map")
+
+  run_to(tab, "09:48")
+  tab.click("Reopen Harbor Parade")
+  expect tab.texts(css(".when"))[..2] == ["open 09:48", "due 10:08"]
+  expect text_of(tab, ".late") == "3 min late" and tab.count(css(".curb.open")) == 1
+}
+
+test "the vehicle's speed sets when streets are due" {
+  tab = open_console()
+  tab.click("Streets")
+  tab.click("Slow")
+
+  // It leaves at 08:55, and 42,195 meters take 469 minutes at 90 a minute.
+  expect tab.texts(css(".when"))[8] == "due 16:44"
+    and tab.texts(css(".late")).last() == "1 h 09 late"
+  expect tab.has_text(
+    css(".vehicle .hint"),
+    "is at the start. At this speed it finishes at 16:44, and overtakes about 0 runners",
+  )
+
+  run_to(tab, "09:05")
+  tab.click("Hold")
+  run_to(tab, "09:40")
+  expect text_of(tab, ".vehicle .hint")
+    == "The closing vehicle is held at 0.9 km. No street ahead of it can reopen."
+  expect tab.texts(css(".when")) == List.filled(9, "on hold")
+}
