@@ -1,5 +1,6 @@
 // The director's controls, one subject at a time.
 import widgets/tabs
+import ./runners_panel { RunnersPanel }
 import ./streets_panel { StreetsPanel }
 import ./water_panel { WaterPanel }
 import ./waves_panel { WavesPanel }
@@ -8,6 +9,7 @@ pub table Subject | label: Str {
   water           | "Water"
   waves           | "Waves"
   streets         | "Streets"
+  runners         | "Runners"
 }
 
 var subject = Subject.water
@@ -30,6 +32,7 @@ pub view DeskTabs() {
         :water => <WaterPanel/>
         :waves => <WavesPanel/>
         :streets => <StreetsPanel/>
+        :runners => <RunnersPanel/>
       }
     </tabs.Panel>
   </section>

@@ -14,3 +14,6 @@ path { fill: none; stroke-linejoin: round }
 .closing-vehicle .glow { opacity: 0.25 }
 .closing-vehicle path { stroke: white; stroke-width: 3.5 }
 .closing-vehicle text { fill: var(--heat); font-size: 12px; text-anchor: middle }
+
+.followed circle { fill: white; stroke: #0a0f16; stroke-width: 3 }
+.followed text { fill: white; stroke: #0a0f16; stroke-width: 4; paint-order: stroke; font-size: 14px; font-weight: 700; text-anchor: middle }

@@ -1,10 +1,13 @@
 // The map of the course, with the crowd as the console believes it to be.
 import extra/zoomable { Zoomable }
-import ./geography { on_course, point, stretch }
+import ./geography { Point, on_course, point, stretch }
 import ./map_water { Water }
+import ./runners_panel
 import ./scenery { Mats, Scenery }
 import ../rehearsal
+import ../rules/bibs { bib_of }
 import ../rules/course { Street }
+import ../rules/survey { Placed, locate }
 import ../rules/waves { Wave }
 
 pub const runners_a_dot = 3
@@ -22,6 +25,7 @@ pub view CourseMap() {
       <Mats/>
       <Water/>
       <ClosingVehicle/>
+      if runners_panel.followed is some(runner) { <Followed runner={runner}/> }
     </svg>
   </Zoomable>
 }
@@ -74,15 +78,22 @@ view Dots(wave: Wave) {
     placed => placed.runner % runners_a_dot == 0
       and rehearsal.desk.entries[placed.runner].wave == wave
   )
-  live dots = @shown
-    .map(placed => {
-      meters = F64(placed.meters) + placed.speed * rehearsal.part_minute
-      "M{on_course(meters, aside: lane(placed.runner)).pair()}h0"
-    })
-    .join("")
+  live dots = @shown.map(placed => "M{place_of(placed).pair()}h0").join("")
 
   <path class="dots wave-{wave.name}" d={@dots}/>
 }
 
-// Scatters runners across the road, and keeps each on the same line all the way.
-fn lane(runner: Int) -> F64 { (F64(runner) * 0.618034).floor_mod(1.0) * 15.0 - 7.5 }
+view Followed(runner: Int) {
+  if locate(rehearsal.desk, runner) is :placed(placed) {
+    <g class="followed" transform={place_of(placed).translation()}>
+      <circle r="6"/>
+      <text y="-13">"{bib_of(runner)}"</text>
+    </g>
+  }
+}
+
+fn place_of(placed: Placed) -> Point {
+  // This scatters runners across the road, and keeps each on the same line all the way.
+  aside = (F64(placed.runner) * 0.618034).floor_mod(1.0) * 15.0 - 7.5
+  on_course(F64(placed.meters) + placed.speed * rehearsal.part_minute, aside: aside)
+}

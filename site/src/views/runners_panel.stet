@@ -1,0 +1,122 @@
+// Who is missing, and what the mats know of any one runner.
+import fields
+import extra/data_table
+import ../rehearsal
+import ../rules/bibs { bib_of, name_of, runner_with }
+import ../rules/clock { exact_time, span, time_of_day }
+import ../rules/course { Mat, finish_mat, kilometers, mat_label }
+import ../rules/survey { locate, passage }
+
+var typed_bib = ""
+
+// The runner whose card is open, and who is ringed on the map.
+pub live followed = runner_with(@typed_bib, rehearsal.desk.entries.size)
+
+pub view RunnersPanel() {
+  <label class="lookup">
+    "Follow a bib"
+    <input
+      type="search"
+      id="bib"
+      inputmode="numeric"
+      placeholder="1 to {rehearsal.desk.entries.size}"
+      value={edit @typed_bib}
+    />
+  </label>
+  if @followed is some(runner) {
+    <RunnerCard runner={runner}/>
+  } else if not @typed_bib.is_blank() {
+    <p class="hint" role="status">
+      "Nobody has that bib. They run from 1 to {rehearsal.desk.entries.size}."
+    </p>
+  }
+  <MissingList/>
+}
+
+view RunnerCard(runner: Int) {
+  live wave = rehearsal.desk.entries[runner].wave
+
+  <article aria-label="Bib {bib_of(runner)}">
+    <h3>
+      {name_of(runner)} <small class="wave-name wave-{@wave.name}">"{@wave.label} wave"</small>
+    </h3>
+    <p class="standing">{standing(runner)}</p>
+    <dl>
+      for mat in 0..=finish_mat {
+        <div><dt>{mat_label(mat)}</dt><Split runner={runner} mat={mat}/></div>
+      }
+    </dl>
+  </article>
+}
+
+fn standing(runner: Int) -> Text {
+  match locate(rehearsal.desk, runner) {
+    :placed(placed) => "Estimated at {kilometers(placed.meters)}"
+    :missing(missing) =>
+      "Missing at {mat_label(missing.mat)}, where they were due at {time_of_day(missing.due)}"
+    :off_course => match rehearsal.desk.ledger.tracks[runner].standing() {
+      :finished => "Finished"
+      :withdrawn => "Known to have withdrawn"
+      else => "Not seen at any mat"
+    }
+  }
+}
+
+view Split(runner: Int, mat: Mat) {
+  match passage(rehearsal.desk, runner, mat) {
+    :read(second) => <dd>{exact_time(second)}</dd>
+    :passed_unread => <dd class="unread">"unread"</dd>
+    :missing => <dd class="missing">"missing"</dd>
+    :expected(minute) => <dd class="guess">"~{time_of_day(minute)}"</dd>
+    :unknown => <dd class="guess">"–"</dd>
+  }
+}
+
+data Row { bib: Int, name: Text, mat: Mat, overdue: Int }
+Row is fields.Fields
+
+view MissingList() {
+  live rows = rehearsal.crowd.missing.map(missing => Row {
+    bib: bib_of(missing.runner),
+    name: name_of(missing.runner),
+    mat: missing.mat,
+    overdue: rehearsal.now - missing.due,
+  })
+
+  live columns = [
+    data_table.column("bib", "Bib"),
+    data_table.column("name", "Name"),
+    data_table.column("mat", "Missing at"),
+    data_table.column("overdue", "Overdue"),
+  ]
+  live table = data_table.table(@rows, row => "{row.bib}", @columns, default_sort: "-overdue")
+
+  <p class="hint">
+    "A runner is missing when they're well overdue at their next mat. Most only passed it unread, and leave this list when a later mat sees them."
+  </p>
+  <data_table.Table
+    table={@table}
+    label="Missing runners"
+    empty="Nobody is missing."
+    cards={false}
+    class="compact missing-list"
+  >
+    view cell(row, field) {
+      match field {
+        "bib" => <button class="link" aria-label="Follow bib {row.bib}" on.click={follow(row.bib)}>
+          "{row.bib}"
+        </button>
+        "name" => "{row.name}"
+        "mat" => "{mat_label(row.mat)}"
+        else => "{span(row.overdue)}"
+      }
+    }
+  </data_table.Table>
+  if @table.page_count > 1 { <data_table.Footer table={@table}/> }
+}
+
+// Moving the focus scrolls the card into view.
+fn follow(bib: Int) {
+  @typed_bib = "{bib}"
+  Window.focus("bib")
+}
