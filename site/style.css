@@ -27,7 +27,7 @@ body { margin: 0; background: #0b1119; font-variant-numeric: tabular-nums }
 .console {
   display: grid;
   flex: 1;
-  grid-template-columns: minmax(0, 1fr) 28rem;
+  grid-template-columns: minmax(0, 1fr) 30rem;
   gap: 0.75rem;
   min-height: 0;
   padding: 0.75rem;
@@ -58,3 +58,5 @@ strong[class*="tone-"] { color: var(--tone) }
 
 .wave-name { color: var(--wave) }
 .button-pair { display: inline-flex; gap: 0.4rem }
+.choices { display: flex; width: 100% }
+.choices button { flex: 1; height: auto; padding: 0.25rem 0 }

@@ -1,4 +1,7 @@
+import ./rehearsal
+import ./views/briefing { Briefing }
 import ./views/crowd_chart { CrowdChart }
+import ./views/decisions { Decisions }
 import ./views/desk_tabs { DeskTabs }
 import ./views/map { CourseMap }
 import ./views/tally { TallyStrip }
@@ -13,7 +16,10 @@ view Page() {
         <CourseMap/>
         <CrowdChart/>
       </div>
-      <aside class="desk"><DeskTabs/></aside>
+      <aside class="desk">
+        if rehearsal.has_begun { <Decisions/> } else { <Briefing/> }
+        <DeskTabs/>
+      </aside>
     </main>
   </div>
 }

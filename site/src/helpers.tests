@@ -1,9 +1,13 @@
 import test_tabs { BrowserTab, css, open_tab, wait }
 import ./rules/race { Given, Plan, Race, replay }
 
+// Begins a rehearsal and pauses it at 07:50. Its clock won't stop for decisions.
 pub fn open_console() -> BrowserTab {
   tab = open_tab("/")
   tab.set_frame_rate(4)
+  tab.click("Begin the rehearsal")
+  tab.type("When there's a decision", "Keep running")
+  tab.click("Pause")
   tab
 }
 

@@ -1,8 +1,11 @@
 // The rehearsal that's on the screen, and the clock that drives it.
+import ./rules/advice { advise }
+import ./rules/clock { console_opens }
 import ./rules/desk { Order }
 import ./rules/outlook
-import ./rules/race { Plan, Race }
+import ./rules/race { Plan, Race, replay }
 import ./rules/survey { survey }
+import ./rules/weather { Morning }
 
 pub table Speed | minutes_a_second: Int {
   slow          | 2
@@ -10,26 +13,67 @@ pub table Speed | minutes_a_second: Int {
   fast          | 20
 }
 
+// What the clock does when there's a decision to make.
+pub table Habit | label: Str {
+  wait          | "Wait for me"
+  carry_on      | "Keep running"
+  take_advice   | "Decide for me"
+}
+
+// A clock that's `waiting` goes on by itself once there's nothing left to decide.
+pub type ClockState = paused | running | waiting
+
 pub var race = Race(Plan { morning: :hot, seed: 1 })
-pub var is_running = false
+pub var clock = ClockState.paused
 pub var speed = Speed.normal
+pub var habit = Habit.wait
 
 // The race moves a minute at a time. This is how much of the next has gone by, for smooth drawing.
 pub var part_minute = 0.0
 
+// Advice that the director has seen and run the clock past. It doesn't stop the clock again.
+var passed_over = Set<Order>()
+
 pub live desk = @race.desk
 pub live now = @race.desk.now
+pub live has_begun = @now > console_opens or @clock != :paused
 pub live crowd = survey(@race.desk)
 pub live outlooks = outlook.outlooks(@race.desk)
+pub live advice = advise(@race.desk, @outlooks)
+live has_new_advice = @advice.any(it => not @passed_over.has(it.order()))
 
-pub fn give(order: Order) { _ = @race.give(order) }
+pub fn give(order: Order) {
+  if not @race.give(order) { return }
 
-pub fn toggle_clock() { @is_running = not @is_running }
+  // Where the next van should go is a new question.
+  if order is :send_van(_) { @passed_over.retain(other => other is not :send_van(_)) }
+  if @clock == :waiting and not @has_new_advice { @clock = :running }
+}
+
+pub fn toggle_clock() {
+  if @clock == :running {
+    @clock = :paused
+    return
+  }
+
+  for seen in @advice { @passed_over.add(seen.order()) }
+  @clock = :running
+  if @habit == :take_advice { take_all_advice() }
+}
 
 pub fn set_speed(chosen: Speed) { @speed = chosen }
 
+pub fn set_habit(chosen: Habit) {
+  @habit = chosen
+  if @clock == :waiting { toggle_clock() }
+}
+
+pub fn set_morning(morning: Morning) {
+  @race = replay(Plan { ..@race.plan, morning }, @race.orders, @now)
+}
+
 task run_clock {
-  run while @is_running and not @race.is_over()
+  run while @clock == :running and not @race.is_over()
 
   var last_frame = await Window.next_frame()
   loop {
@@ -41,7 +85,29 @@ task run_clock {
     @part_minute += seconds * F64(@speed.minutes_a_second)
     while @part_minute >= 1.0 {
       @part_minute -= 1.0
-      @race.run_until(@race.desk.now + 1)
+      pass_a_minute()
     }
+  }
+}
+
+fn pass_a_minute() {
+  forecast = copy @race.desk.forecast
+  @race.run_until(@now + 1)
+  match @habit {
+    :wait if @race.desk.forecast != forecast => stop_clock(:paused)
+    :wait if @has_new_advice => stop_clock(:waiting)
+    :take_advice => take_all_advice()
+    else => return
+  }
+}
+
+fn stop_clock(state: ClockState) {
+  @clock = state
+  @part_minute = 0.0
+}
+
+fn take_all_advice() {
+  while @advice.first()?.order() is some(order) {
+    if not @race.give(order) { return }
   }
 }

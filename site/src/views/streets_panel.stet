@@ -42,7 +42,7 @@ view Vehicle() {
   live closure = rehearsal.desk.closure
 
   <div class="vehicle">
-    <div class="segmented" role="group" aria-label="Closing vehicle's speed">
+    <div class="segmented choices" role="group" aria-label="Closing vehicle's speed">
       for gear in Gear.all {
         <button
           aria-label={gear.label}

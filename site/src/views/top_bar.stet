@@ -28,8 +28,12 @@ view Thermometer() {
 }
 
 view ClockControls() {
-  <button class="play" on.click={rehearsal.toggle_clock()}>
-    if rehearsal.is_running {
+  <button
+    class="play"
+    class.primary={rehearsal.has_begun and rehearsal.clock == :paused}
+    on.click={rehearsal.toggle_clock()}
+  >
+    if rehearsal.clock == :running {
       <Icon name={icons.pause}/>"Pause"
     } else {
       <Icon name={icons.play}/>"Run"

@@ -3,7 +3,7 @@
 .vans li.out { border-color: var(--border); color: var(--foreground) }
 
 .stock { display: flex; align-items: center; gap: 0.4rem }
-.stock svg { width: 4.4rem; height: 1.6rem }
+.stock svg { width: 4rem; height: 1.6rem }
 .stock path { vector-effect: non-scaling-stroke }
 .level { fill: var(--tone); fill-opacity: 0.25; stroke: var(--tone) }
 .present { stroke: white }

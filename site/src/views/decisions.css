@@ -1,0 +1,16 @@
+/* Its height is fixed, so that the buttons below don't move while the clock runs. */
+.decisions { display: flex; flex: none; flex-direction: column; height: 11rem; padding: 0.5rem 0.75rem; border: 1px solid transparent; border-radius: var(--radius); outline: none; background: var(--panel) }
+.pressing { border-color: var(--caution) }
+
+header { display: flex; align-items: center; justify-content: space-between; gap: 0.5rem }
+h2 { margin: 0; font-size: 1rem }
+select { width: auto }
+
+ul { display: flex; flex: 1; flex-direction: column; gap: 0.3rem; margin: 0.4rem 0 0; padding: 0; overflow: auto; list-style: none }
+li { display: flex; align-items: center; gap: 0.6rem; margin: 0; padding: 0.45rem 0.6rem; border-radius: var(--radius); background: color-mix(in srgb, var(--tone) 11%, transparent); color: var(--tone) }
+li p { flex: 1; margin: 0; color: var(--muted-foreground); font-size: 0.85rem; line-height: 1.35 }
+li strong { display: block; color: var(--tone); font-size: 1rem }
+li button { flex: none }
+
+.heat-warning { --tone: var(--heat) }
+.quiet { flex: 1; justify-content: center; color: var(--muted-foreground) }

@@ -1,0 +1,102 @@
+// What needs the director now.
+import icons { Icon }
+import ./desk_tabs
+import ../rehearsal { Habit }
+import ../rules/clock { Minute, time_of_day }
+import ../rules/course { Station, Street }
+import ../rules/fleet { van_count }
+
+pub view Decisions() {
+  live is_warned =
+    rehearsal.desk.forecast != :mild and not rehearsal.desk.schedule.has_gone(:gold, rehearsal.now)
+
+  <section
+    class="decisions"
+    class.pressing={not rehearsal.advice.is_empty()}
+    aria-label="Decisions"
+    tabindex="-1"
+  >
+    <header>
+      <h2 role="status">
+        match rehearsal.clock {
+          :waiting => "The clock is waiting for you"
+          :paused => "Paused. Press Run to go on"
+          :running => "Decisions"
+        }
+      </h2>
+      <select
+        aria-label="When there's a decision"
+        value={rehearsal.habit}
+        on.change={rehearsal.set_habit(value)}
+      >
+        for habit in Habit.all { <option value={habit.name}>{habit.label}</option> }
+      </select>
+    </header>
+    <ul>
+      if @is_warned { <HeatWarning/> }
+      for i, advice in rehearsal.advice key i {
+        match advice {
+          :send_van(station, dry_at) => <VanAdvice station={station} dry_at={dry_at}/>
+          :reopen(street) => <StreetAdvice street={street}/>
+        }
+      }
+      if rehearsal.advice.is_empty() { <li class="quiet">{why_nothing_is_advised()}</li> }
+    </ul>
+  </section>
+}
+
+view HeatWarning() {
+  <li class="heat-warning">
+    <Icon name={icons.sun}/>
+    <p>
+      <strong>"Heat warning: {rehearsal.desk.forecast.peak} °C by noon"</strong>
+      "Holding a wave buys the vans time."
+    </p>
+    <button on.click={desk_tabs.open(:waves)}>"See waves"</button>
+  </li>
+}
+
+view VanAdvice(station: Station, dry_at: Minute) {
+  live arrives = rehearsal.now + station.drive
+
+  <li class="advice" class.tone-caution={@arrives <= dry_at} class.tone-trouble={@arrives > dry_at}>
+    <Icon name={icons.droplet}/>
+    <p>
+      <strong>
+        if dry_at > rehearsal.now {
+          "{station.label} runs dry by {time_of_day(dry_at)}"
+        } else {
+          "{station.label} is running dry now"
+        }
+      </strong>
+      "A van sent now arrives at {time_of_day(@arrives)}."
+    </p>
+    <button class="primary" on.click={rehearsal.give(:send_van(station))}>"Send van"</button>
+  </li>
+}
+
+view StreetAdvice(street: Street) {
+  <li class="advice tone-clear">
+    <Icon name={icons.traffic_cone}/>
+    <p>
+      <strong>"{street.label} can reopen"</strong>
+      "It's clear, and promised by {time_of_day(street.promised)}."
+    </p>
+    <button class="primary" on.click={rehearsal.give(:reopen(street))}>"Reopen street"</button>
+  </li>
+}
+
+fn why_nothing_is_advised() -> Text {
+  (fleet, now) = (rehearsal.desk.fleet, rehearsal.now)
+  if rehearsal.outlooks.all(outlook => outlook.dry_at is none) {
+    return "Nothing needs you. The water should last."
+  }
+
+  if fleet.loads_left() == 0 { return "Water is short, and the depot is empty." }
+  if fleet.ready_van(now) is not none {
+    return "Water is short, but a van would make little difference now."
+  }
+
+  ready = List.filled_by(van_count, van => fleet.trip_of(van, now)?.ends() else now).min() else now
+  "Every van is out. The next is ready at {time_of_day(ready)}."
+}

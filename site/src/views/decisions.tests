@@ -1,0 +1,81 @@
+import test_tabs { BrowserTab, css, open_tab, wait }
+import ../helpers { clock, run_to, text_of }
+
+with test_tabs
+
+fn begin(morning: Str) -> BrowserTab {
+  tab = open_tab("/")
+  tab.set_frame_rate(4)
+  tab.click(morning)
+  tab.click("20 min/s")
+  tab.click("Begin the rehearsal")
+  tab
+}
+
+test "the heat warning pauses the clock, which stays paused while vans are sent" {
+  tab = begin("Hot")
+  wait(5s)
+  expect clock(tab) == "08:10" and tab.is_visible("Heat warning: 31 °C by noon")
+  expect tab.has_text(css(".advice"), "Ropery runs dry by 09:")
+    and tab.has_text(css(".advice"), "A van sent now arrives at 08:44.")
+
+  for _ in 0..3 { tab.click("Send van") }
+  wait(5s)
+  expect clock(tab) == "08:10"
+    and text_of(tab, ".quiet") == "Every van is out. The next is ready at 09:24."
+  tab.click("See waves")
+  expect tab.is_enabled("Hold Blue 5 min")
+}
+
+test "the clock waits at each decision, and goes on once it's made" {
+  set_time_limit(120s)
+  tab = begin("Mild")
+  wait(10s)
+  expect clock(tab) == "09:27" and tab.is_visible("The clock is waiting for you")
+  expect text_of(tab, ".advice strong") == "Harbor Parade can reopen"
+
+  tab.click("Reopen street")
+  wait(5s)
+  expect clock(tab) == "10:08" and text_of(tab, ".advice strong") == "Ropewalk can reopen"
+
+  // Advice that's passed over stays on offer, but doesn't stop the clock again.
+  tab.click("Run")
+  wait(5s)
+  expect clock(tab) == "10:54"
+  expect text_of(tab, ".advice strong") == "Ropewalk can reopen | Chapel Hill can reopen"
+}
+
+test "the console can be left to decide" {
+  set_time_limit(120s)
+  tab = begin("Warm")
+  wait(2s)
+  tab.type("When there's a decision", "Decide for me")
+  expect text_of(tab, ".vans small") == "at the depot | at the depot | at the depot"
+  run_to(tab, "09:30")
+  expect tab.count(css(".vans .out")) == 3 and tab.count(css(".curb.open")) == 1
+}
+
+test "an order that's given before the morning is chosen still stands" {
+  tab = open_tab("/")
+  tab.click("Send a van to Ropery, 34 min away")
+  tab.click("Scorching")
+  expect tab.count(css(".vans .out")) == 1
+}
+
+test "a street that was passed over doesn't keep the clock waiting once a van is sent" {
+  set_time_limit(120s)
+  tab = begin("Hot")
+  wait(2s)
+  for _ in 0..3 { tab.click("Send van") }
+  tab.click("Run")
+  wait(5s)
+  expect clock(tab) == "09:24"
+  for _ in 0..2 { tab.click("Send van") }
+  wait(1s)
+  expect clock(tab) == "09:27"
+  tab.click("Run")
+  wait(1s)
+  expect clock(tab) == "09:28" and tab.count(css(".advice")) == 2
+  tab.click("Send van")
+  expect tab.is_visible("Pause")
+}
