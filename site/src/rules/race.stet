@@ -18,6 +18,8 @@ pub type Race {
   pub readonly desk: Desk,
   pub readonly field: Field,
   pub readonly orders: List<Given> = [],
+  // Where the closing vehicle was at each minute since the console opened.
+  pub readonly vehicle_trail: List<Int> = [0],
 }
   claim @field.is_clear_behind(@desk.closure.vehicle_meters)
 
@@ -72,6 +74,7 @@ fn Race.run_a_minute(edit self) {
   @field.run_a_minute(minute, @desk.schedule, @plan.morning.celsius(minute))
   @desk.pass_a_minute(@plan.morning)
   @field.sweep(@desk.closure.vehicle_meters, minute)
+  @vehicle_trail.push(@desk.closure.vehicle_meters)
   for station in Station.all {
     @field.restock(station, @desk.fleet.cups_arriving(station, @desk.now))
   }

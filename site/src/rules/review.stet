@@ -1,0 +1,84 @@
+// What a rehearsal came to. Unlike the console, the review may look at the real runners.
+import ./clock { Minute, console_opens, day_ends, streets_close }
+import ./course { Street, finish_mat, mat_meters }
+import ./race { Plan, Race, replay }
+import ./waves { Wave }
+
+// The runners who found at least one table dry.
+pub fn thirsty_runners(race: Race) -> Int {
+  race.field.runners.count(runner => runner.dry_tables > 0)
+}
+
+// The same morning with the same runners, if the director gives no orders at all.
+pub data Baseline { thirsty: Int, finishers: Int }
+
+pub fn baseline(plan: Plan) -> Baseline {
+  race = replay(plan, [], day_ends)
+  Baseline { thirsty: thirsty_runners(race), finishers: race.desk.ledger.tally().finishers }
+}
+
+// A street that was never reopened counts as closed until the rehearsal's end.
+pub data Closing { cleared: Minute?, reopened: Minute?, minutes_closed: Int, minutes_late: Int }
+
+pub fn closing_of(race: Race, street: Street) -> Closing {
+  reopened = race.desk.closure.reopened_at(street)
+  until = reopened else race.desk.now
+  Closing {
+    cleared: race.vehicle_trail
+      .find_where(meters => meters >= street.to)
+      .map(i => console_opens + i),
+    reopened,
+    minutes_closed: until - streets_close,
+    minutes_late: max(until - street.promised, 0),
+  }
+}
+
+pub fn streets_on_time(race: Race) -> Int {
+  Street.all.count(
+    street => closing_of(race, street) is Closing { reopened: some(_), minutes_late: 0, .. }
+  )
+}
+
+// When the middle nine tenths of a wave crossed one mat.
+pub data Crossing { meters: Int, first: Minute, last: Minute }
+
+// It leaves out any mat that none of the wave reached.
+pub fn crossings(race: Race, wave: Wave) -> List<Crossing> {
+  var found = List<Crossing>()
+  for mat in 0..=finish_mat {
+    var minutes = List<Minute>()
+    for runner, track in race.desk.ledger.tracks {
+      if race.desk.entries[runner].wave == wave and track.reads[mat] is some(second) {
+        minutes.push(second / 60)
+      }
+    }
+
+    if minutes.is_empty() { continue }
+    minutes.sort()
+    margin = minutes.size / 20
+    found.push(Crossing {
+      meters: mat_meters(mat),
+      first: minutes[margin],
+      last: minutes[minutes.size - 1 - margin],
+    })
+  }
+
+  found
+}
+
+pub fn headline(thirsty: Int, late_streets: Int) -> Text {
+  water = if thirsty == 0 {
+    "Nobody found a table dry"
+  } else {
+    "{thirsty.with_noun("runner", "runners")} found a table dry"
+  }
+
+  joint = if (thirsty == 0) == (late_streets == 0) { "and" } else { "but" }
+  streets = if late_streets == 0 {
+    "every street reopened on time"
+  } else {
+    "{late_streets.with_noun("street", "streets")} stayed closed too long"
+  }
+
+  "{water}, {joint} {streets}."
+}

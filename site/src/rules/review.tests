@@ -1,0 +1,34 @@
+const hot = Plan { morning: :hot, seed: 1 }
+
+test "a street is closed from 07:00 until it's reopened, or else until the end" {
+  var race = Race(hot, size: 0)
+  race.run_until(9 * 60 + 45)
+  expect race.give(:reopen(:harbor))
+  race.run_until(10 * 60 + 26)
+  expect race.give(:reopen(:ropewalk)) and race.give(:change_gear(:hold))
+  race.run_until(day_ends)
+
+  expect closing_of(race, :harbor)
+    == Closing { cleared: 567, reopened: 585, minutes_closed: 165, minutes_late: 0 }
+  expect closing_of(race, :ropewalk).minutes_late == 1
+  expect closing_of(race, :high)
+    == Closing { cleared: none, reopened: none, minutes_closed: 600, minutes_late: 85 }
+  expect streets_on_time(race) == 1
+}
+
+test "a wave's band starts at its gun, and ends at the last mat that it reached" {
+  race = replay(hot, [], 8 * 60 + 20)
+  expect crossings(race, :blue) == [Crossing { meters: 0, first: 495, last: 498 }]
+  expect crossings(race, :green).is_empty()
+}
+
+test "a runner who finds several tables dry counts once" {
+  race = replay(hot, [], day_ends)
+  refusals = race.field.tables.map(water => water.turned_away())
+  expect (refusals.max() else 0) <= thirsty_runners(race) < refusals.sum()
+}
+
+expect headline(0, 0) == "Nobody found a table dry, and every street reopened on time."
+expect headline(0, 1) == "Nobody found a table dry, but 1 street stayed closed too long."
+expect headline(1200, 0) == "1,200 runners found a table dry, but every street reopened on time."
+expect headline(1, 9) == "1 runner found a table dry, and 9 streets stayed closed too long."
