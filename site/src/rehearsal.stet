@@ -34,9 +34,13 @@ pub var part_minute = 0.0
 // Advice that the director has seen and run the clock past. It doesn't stop the clock again.
 var passed_over = Set<Order>()
 
+var prefers_console = false
+
 pub live desk = @race.desk
 pub live now = @race.desk.now
 pub live has_begun = @now > console_opens or @clock != :paused
+pub live is_over = @race.is_over()
+pub live shows_review = @is_over and not @prefers_console
 pub live crowd = survey(@race.desk)
 pub live outlooks = outlook.outlooks(@race.desk)
 pub live advice = advise(@race.desk, @outlooks)
@@ -72,8 +76,17 @@ pub fn set_morning(morning: Morning) {
   @race = replay(Plan { ..@race.plan, morning }, @race.orders, @now)
 }
 
+pub fn show_review(is_shown: Bool) { @prefers_console = not is_shown }
+
+pub fn start_over(seed: Int) {
+  @race = Race(Plan { ..@race.plan, seed })
+  @passed_over.clear()
+  @prefers_console = false
+  stop_clock(:paused)
+}
+
 task run_clock {
-  run while @clock == :running and not @race.is_over()
+  run while @clock == :running and not @is_over
 
   var last_frame = await Window.next_frame()
   loop {

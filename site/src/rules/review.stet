@@ -9,12 +9,15 @@ pub fn thirsty_runners(race: Race) -> Int {
   race.field.runners.count(runner => runner.dry_tables > 0)
 }
 
+// A runner counts again at each dry table.
+pub fn times_turned_away(race: Race) -> Int { race.field.tables.sum(water => water.turned_away()) }
+
 // The same morning with the same runners, if the director gives no orders at all.
-pub data Baseline { thirsty: Int, finishers: Int }
+pub data Baseline { turned_away: Int, finishers: Int }
 
 pub fn baseline(plan: Plan) -> Baseline {
   race = replay(plan, [], day_ends)
-  Baseline { thirsty: thirsty_runners(race), finishers: race.desk.ledger.tally().finishers }
+  Baseline { turned_away: times_turned_away(race), finishers: race.desk.ledger.tally().finishers }
 }
 
 // A street that was never reopened counts as closed until the rehearsal's end.

@@ -47,7 +47,7 @@ view Vehicle() {
         <button
           aria-label={gear.label}
           aria-pressed={@closure.gear == gear}
-          disabled={@closure.is_at_finish()}
+          disabled={@closure.is_at_finish() or rehearsal.is_over}
           on.click={rehearsal.give(:change_gear(gear))}
         >
           <span class="two-lines">
@@ -82,6 +82,7 @@ view Reopening(street: Street) {
       :offered => <button
         class="small when"
         aria-label="Reopen {street.label}"
+        disabled={rehearsal.is_over}
         on.click={rehearsal.give(:reopen(street))}
       >
         "Reopen"

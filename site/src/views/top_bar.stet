@@ -12,7 +12,7 @@ pub view TopBar() {
     <p class="clock" role="timer" aria-label="Race clock">{time_of_day(rehearsal.now)}</p>
     <Thermometer/>
     <div class="controls">
-      <ClockControls/>
+      if rehearsal.is_over { <ScreenChoice/> } else { <ClockControls/> }
     </div>
   </header>
 }
@@ -45,5 +45,16 @@ view ClockControls() {
         "{speed.minutes_a_second} min/s"
       </button>
     }
+  </div>
+}
+
+view ScreenChoice() {
+  <div class="segmented" role="group" aria-label="Screen">
+    <button aria-pressed={not rehearsal.shows_review} on.click={rehearsal.show_review(false)}>
+      "Console"
+    </button>
+    <button aria-pressed={rehearsal.shows_review} on.click={rehearsal.show_review(true)}>
+      "Review"
+    </button>
   </div>
 }

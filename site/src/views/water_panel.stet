@@ -104,7 +104,7 @@ view SendButton(station: Station) {
   <button
     class="small"
     aria-label="Send a van to {station.label}, {station.drive} min away"
-    disabled={not rehearsal.desk.can_send_van(station)}
+    disabled={rehearsal.is_over or not rehearsal.desk.can_send_van(station)}
     on.click={rehearsal.give(:send_van(station))}
   >
     <Icon name={icons.truck}/>"{station.drive} min"

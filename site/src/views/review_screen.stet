@@ -1,0 +1,80 @@
+// The debrief, once the rehearsal is over.
+import ./review_tables { Closures, Shortages }
+import ./timeline { Timeline }
+import ../rehearsal
+import ../rules/clock { streets_close, time_of_day }
+import ../rules/course { Street }
+import ../rules/race { Race }
+import ../rules/review { baseline, headline, streets_on_time, thirsty_runners, times_turned_away }
+
+pub view ReviewScreen(race: Race) {
+  <main class="review">
+    <header>
+      <hgroup>
+        <p>"Review of a {race.plan.morning.name} morning, up to {race.plan.morning.peak} °C"</p>
+        <h2>{headline(thirsty_runners(race), Street.all.size - streets_on_time(race))}</h2>
+      </hgroup>
+      <div class="button-pair">
+        <button on.click={rehearsal.start_over(1 + Random.below(1_000_000))}>
+          "Try different runners"
+        </button>
+        <button class="primary" on.click={rehearsal.start_over(race.plan.seed)}>
+          "Rehearse again"
+        </button>
+      </div>
+    </header>
+    <Results race={race}/>
+    <section class="whole"><h3>"The day at a glance"</h3><Timeline race={race}/></section>
+    <section><h3>"Water"</h3><Shortages race={race}/></section>
+    <section>
+      <h3>"Streets, all closed from {time_of_day(streets_close)}"</h3><Closures race={race}/>
+    </section>
+  </main>
+}
+
+view Results(race: Race) {
+  live tally = race.desk.ledger.tally()
+  live untended = baseline(race.plan)
+
+  <dl class="results">
+    <Result
+      label="Times a table turned a runner away"
+      figure={times_turned_away(race).with_commas()}
+    >
+      "{@untended.turned_away.with_commas()} if you'd given no orders"
+    </Result>
+    <Result label="Streets on time" figure="{streets_on_time(race)} of {Street.all.size}">
+      "{Street.all.count(street => race.desk.closure.is_open(street))} reopened by {time_of_day(race.desk.now)}"
+    </Result>
+    <Result
+      label="Finishers, of {@tally.starters.with_commas()} starters"
+      figure={@tally.finishers.with_commas()}
+    >
+      "{@untended.finishers.with_commas()} if you'd given no orders"
+    </Result>
+    <Result label="Known withdrawals" figure={@tally.withdrawals.with_commas()}>
+      "{race.field.picked_up.with_commas()} by the closing vehicle"
+    </Result>
+    <Result label="Not accounted for" figure={@tally.unaccounted.with_commas()}>
+      "{slipped_away(race).with_commas()} went home without a word"
+    </Result>
+  </dl>
+}
+
+// Someone whom no mat ever read isn't a starter, and so isn't among those unaccounted for.
+fn slipped_away(race: Race) -> Int {
+  var count = 0
+  for i, runner in race.field.runners {
+    if runner.state == :went_home and race.desk.ledger.tracks[i].has_started() { count += 1 }
+  }
+
+  count
+}
+
+view Result(label: Str, figure: Str, children: view()) {
+  <div>
+    <dt>{label}</dt>
+    <dd class="figure">{figure}</dd>
+    <dd class="aside">children()</dd>
+  </div>
+}

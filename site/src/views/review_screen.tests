@@ -1,0 +1,87 @@
+import test_tabs { BrowserTab, becomes_true, css }
+import ../helpers { attribute_of, clock, open_console, race_at, run_to, text_of }
+import ../rules/race { Given }
+
+with test_tabs
+
+fn row(tab: BrowserTab, table: Str, name: Str) -> List<Text> {
+  cells = tab.texts(css("{table} td"))
+  at = cells.find_where(cell => cell == name) else panic("there's no row for {name}")
+  cells[at + 1..at + 5].list()
+}
+
+test "the review tells what really happened" {
+  set_time_limit(240s)
+  tab = open_console()
+  tab.click("Send a van to Ropery, 34 min away")
+  tab.click("Streets")
+  run_to(tab, "09:50")
+  tab.click("Reopen Harbor Parade")
+  run_to(tab, "11:00")
+  tab.click("Fast")
+  run_to(tab, "13:00")
+  for _ in 0..8 { tab.click(css(".advice:first-child button")) }
+
+  real = race_at(13 * 60, orders: [
+    Given { minute: 470, order: :send_van(:ropery) },
+    Given { minute: 660, order: :change_gear(:fast) },
+  ]).field
+  thirsty = real.runners.count(runner => runner.dry_tables > 0).with_commas()
+  refusals = real.runners.sum(runner => runner.dry_tables).with_commas()
+  figures = [
+    real.runners.count(runner => runner.state == :finished),
+    real.runners.count(runner => runner.state == :withdrawn),
+    real.runners.count(runner => runner.state == :went_home),
+  ].map(count => count.with_commas())
+  expect text_of(tab, ".review h2")
+    == "{thirsty} runners found a table dry, and 5 streets stayed closed too long."
+  expect tab.texts(css(".figure")) == [refusals, "4 of 9", figures[0], figures[1], figures[2]]
+  untended = race_at(17 * 60).field.runners
+  expect tab.texts(css(".aside")) == [
+    "{untended.sum(runner => runner.dry_tables).with_commas()} if you'd given no orders",
+    "9 reopened by 13:00",
+    "{untended.count(runner => runner.state == :finished).with_commas()} if you'd given no orders",
+    "{real.picked_up.with_commas()} by the closing vehicle",
+    "{figures[2]} went home without a word",
+  ]
+
+  spell = real.table_at(:chapel).shortages[0]
+  expect row(tab, ".shortages", "Ropery")
+    == ["1", real.table_at(:ropery).cups.with_commas(), "never", "0"]
+  expect row(tab, ".shortages", "Chapel") == [
+    "0",
+    "0",
+    "{time_of_day(spell.from)}–{time_of_day(spell.until)}",
+    spell.runners.with_commas(),
+  ]
+
+  // At 11:00 the vehicle has 28,445 meters to go, which take 114 minutes.
+  expect row(tab, ".closures", "Harbor Parade") == ["09:27", "09:50", "2 h 50", "5 min"]
+  expect row(tab, ".closures", "High Street") == ["12:54", "13:00", "6 h 00", "on time"]
+
+  // The van arrived 34 minutes into 310, at 4 km of 42.195, in a plot that's 1,140 by 360.
+  expect attribute_of(tab, ".delivery", "cx") == "255"
+    and attribute_of(tab, ".delivery", "cy") == "339.9"
+  expect tab.count(css("svg .shortage")) == real.tables.sum(water => water.shortages.size)
+  expect tab.count(css("svg .late")) == 5
+
+  tab.click("Console")
+  expect tab.texts(css(".tally .count"))[1..] == figures
+  tab.click("Review")
+  tab.click("Rehearse again")
+  expect clock(tab) == "07:50" and tab.is_visible("Begin the rehearsal")
+}
+
+test "a day on which no street is reopened ends at 17:00, and then takes no orders" {
+  set_time_limit(240s)
+  tab = open_console()
+  tab.click("20 min/s")
+  tab.click("Run")
+  expect becomes_true(30s, () => tab.is_visible("Rehearse again"))
+  expect clock(tab) == "17:00" and tab.texts(css(".figure"))[1] == "0 of 9"
+  expect row(tab, ".closures", "High Street") == ["15:19", "never", "10 h 00", "1 h 25"]
+
+  tab.click("Console")
+  tab.click("Streets")
+  expect tab.is_disabled("Reopen High Street")
+}
