@@ -1,5 +1,6 @@
 // Race Day Course Control. The rules are in rules/, the state is in rehearsal.stet, and the rest of
 // the page is in views/.
+import widgets/dialog
 import ./rehearsal
 import ./views/briefing { Briefing }
 import ./views/crowd_chart { CrowdChart }
@@ -14,6 +15,7 @@ view Page() {
   <div class="app dark">
     <TopBar/>
     if rehearsal.shows_review { <ReviewScreen race={rehearsal.race}/> } else { <ConsoleScreen/> }
+    <dialog.ConfirmDialog/>
   </div>
 }
 

@@ -54,12 +54,13 @@ pub fn give(order: Order) {
   if @clock == :waiting and not @has_new_advice { @clock = :running }
 }
 
-pub fn toggle_clock() {
-  if @clock == :running {
-    @clock = :paused
-    return
-  }
+pub fn pause() { @clock = :paused }
 
+pub fn toggle_clock() {
+  if @clock == :running { pause() } else { run() }
+}
+
+fn run() {
   for seen in @advice { @passed_over.add(seen.order()) }
   @clock = :running
   if @habit == :take_advice { take_all_advice() }
@@ -69,7 +70,7 @@ pub fn set_speed(chosen: Speed) { @speed = chosen }
 
 pub fn set_habit(chosen: Habit) {
   @habit = chosen
-  if @clock == :waiting { toggle_clock() }
+  if @clock == :waiting { run() }
 }
 
 pub fn set_morning(morning: Morning) {
@@ -78,8 +79,15 @@ pub fn set_morning(morning: Morning) {
 
 pub fn show_review(is_shown: Bool) { @prefers_console = not is_shown }
 
-pub fn start_over(seed: Int) {
-  @race = Race(Plan { ..@race.plan, seed })
+pub fn start_over(seed: Int) { switch_to(Race(Plan { ..@race.plan, seed })) }
+
+// Goes back to the moment before the order at this place in the log.
+pub fn rewind(index: Int) {
+  switch_to(replay(@race.plan, @race.orders[..index], @race.orders[index].minute))
+}
+
+fn switch_to(take other: Race) {
+  @race = other
   @passed_over.clear()
   @prefers_console = false
   stop_clock(:paused)

@@ -1,5 +1,6 @@
 // The director's controls, one subject at a time.
 import widgets/tabs
+import ./log_panel { LogPanel }
 import ./runners_panel { RunnersPanel }
 import ./streets_panel { StreetsPanel }
 import ./water_panel { WaterPanel }
@@ -10,6 +11,7 @@ pub table Subject | label: Str {
   waves           | "Waves"
   streets         | "Streets"
   runners         | "Runners"
+  log             | "Log"
 }
 
 var subject = Subject.water
@@ -33,6 +35,7 @@ pub view DeskTabs() {
         :waves => <WavesPanel/>
         :streets => <StreetsPanel/>
         :runners => <RunnersPanel/>
+        :log => <LogPanel/>
       }
     </tabs.Panel>
   </section>

@@ -1,4 +1,5 @@
 // The debrief, once the rehearsal is over.
+import ./log_panel { LogPanel }
 import ./review_tables { Closures, Shortages }
 import ./timeline { Timeline }
 import ../rehearsal
@@ -29,6 +30,7 @@ pub view ReviewScreen(race: Race) {
     <section>
       <h3>"Streets, all closed from {time_of_day(streets_close)}"</h3><Closures race={race}/>
     </section>
+    <section class="whole"><h3>"Your orders"</h3><LogPanel/></section>
   </main>
 }
 

@@ -1,5 +1,6 @@
 // The race clock, the temperature, and the controls for time.
 import icons { Icon }
+import widgets/dialog
 import ../rehearsal { Speed }
 import ../rules/clock { time_of_day }
 
@@ -46,6 +47,27 @@ view ClockControls() {
       </button>
     }
   </div>
+  <button
+    class="ghost"
+    disabled={not rehearsal.has_begun and rehearsal.race.orders.is_empty()}
+    on.click={ask_to_start_over()}
+  >
+    <Icon name={icons.rotate_ccw}/>"Start over"
+  </button>
+}
+
+action ask_to_start_over() {
+  skip if running
+
+  rehearsal.pause()
+  if await dialog.confirm(
+    "Start over?",
+    detail: "This rehearsal's orders will be lost.",
+    accept: "Start over",
+    is_destructive: true,
+  ) {
+    rehearsal.start_over(rehearsal.race.plan.seed)
+  }
 }
 
 view ScreenChoice() {
