@@ -6,6 +6,7 @@ import ./rules/outlook
 import ./rules/race { Plan, Race, replay }
 import ./rules/survey { survey }
 import ./rules/weather { Morning }
+import ./saving
 
 pub table Speed | minutes_a_second: Int {
   slow          | 2
@@ -23,7 +24,7 @@ pub table Habit | label: Str {
 // A clock that's `waiting` goes on by itself once there's nothing left to decide.
 pub type ClockState = paused | running | waiting
 
-pub var race = Race(Plan { morning: :hot, seed: 1 })
+pub var race = saving.restore()
 pub var clock = ClockState.paused
 pub var speed = Speed.normal
 pub var habit = Habit.wait
@@ -91,6 +92,13 @@ fn switch_to(take other: Race) {
   @passed_over.clear()
   @prefers_console = false
   stop_clock(:paused)
+}
+
+// While the clock runs, this saves at each order, and at every ten minutes of the race.
+task keep_saved {
+  restart on @race.plan, @race.orders.size, @clock, @is_over, @now / 10
+
+  saving.save(@race)
 }
 
 task run_clock {

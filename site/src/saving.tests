@@ -1,0 +1,48 @@
+import test_tabs { css, wait }
+import ./helpers { clock, open_console, run_to, text_of }
+
+with test_tabs
+
+const figures = ".clock, .weather, .tally .count, .vans, .cups, .verdict"
+
+test "a reload comes back to the same minute of the same race" {
+  tab = open_console()
+  tab.click("Scorching")
+  run_to(tab, "08:12")
+  tab.click("Send a van to Chapel, 32 min away")
+  run_to(tab, "08:33")
+  before = text_of(tab, figures)
+
+  tab.reload()
+  wait(2s)
+  expect text_of(tab, figures) == before and tab.is_visible("forecast high 35 °C")
+}
+
+test "a reload while the clock runs loses less than ten minutes" {
+  tab = open_console()
+  tab.click("Run")
+  wait(5s)
+  expect "08:10" <= clock(tab) < "08:20"
+  tab.reload()
+  expect clock(tab) == "08:10" and tab.is_visible("Run")
+}
+
+test "saved text that makes no sense gives a fresh rehearsal" {
+  tab = open_console()
+  tab.store(:local, "rehearsal", each("nonsense", `{"minute": -5}`, `{"plan": {"morning": "icy"}}`))
+  tab.reload()
+  expect clock(tab) == "07:50" and tab.is_visible("Begin the rehearsal")
+}
+
+test "a saved order that breaks a rule is dropped" {
+  tab = open_console()
+  orders: List<Given> = [
+    Given { minute: 480, order: :reopen(:high) },
+    Given { minute: 481, order: :delay(:gold) },
+  ]
+  tab.store(:local, "rehearsal", json.encode(Saved { orders, minute: 490 }))
+  tab.reload()
+  tab.click("Log")
+  expect text_of(tab, ".log .order") == "Held the Gold wave 5 min"
+    and tab.count(css(".curb.open")) == 0
+}
