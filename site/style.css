@@ -34,7 +34,6 @@ body { margin: 0; background: #0b1119; font-variant-numeric: tabular-nums }
 }
 
 .course { display: flex; flex-direction: column; gap: 0.75rem; min-height: 0 }
-.map { flex: 1; min-height: 0; border-radius: var(--radius); background: var(--ground) }
 .desk { display: flex; flex-direction: column; gap: 0.75rem; min-height: 0 }
 
 .desk-tabs { display: flex; flex: 1; flex-direction: column; min-height: 0; padding-top: 0.25rem; border-radius: var(--radius); background: var(--panel) }

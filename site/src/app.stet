@@ -6,13 +6,14 @@ import ./views/briefing { Briefing }
 import ./views/crowd_chart { CrowdChart }
 import ./views/decisions { Decisions }
 import ./views/desk_tabs { DeskTabs }
+import ./views/help { hear_key }
 import ./views/map { CourseMap }
 import ./views/review_screen { ReviewScreen }
 import ./views/tally { TallyStrip }
 import ./views/top_bar { TopBar }
 
 view Page() {
-  <div class="app dark">
+  <div class="app dark" on.keydown={hear_key(event)}>
     <TopBar/>
     if rehearsal.shows_review { <ReviewScreen race={rehearsal.race}/> } else { <ConsoleScreen/> }
     <dialog.ConfirmDialog/>

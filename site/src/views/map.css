@@ -1,3 +1,4 @@
+.map { position: relative; flex: 1; min-height: 0; overflow: hidden; border-radius: var(--radius); background: var(--ground) }
 svg { display: block; width: 100%; height: 100%; user-select: none }
 path { fill: none; stroke-linejoin: round }
 
@@ -17,3 +18,11 @@ path { fill: none; stroke-linejoin: round }
 
 .followed circle { fill: white; stroke: #0a0f16; stroke-width: 3 }
 .followed text { fill: white; stroke: #0a0f16; stroke-width: 4; paint-order: stroke; font-size: 14px; font-weight: 700; text-anchor: middle }
+
+.legend { position: absolute; bottom: 0.3rem; left: 0.4rem; display: flex; gap: 1rem; margin: 0; padding: 0.1rem 0.6rem; border-radius: var(--radius); background: #0b1119b0; color: #b4c1d3; font-size: 0.78rem; list-style: none; pointer-events: none }
+.legend li { display: flex; align-items: center; gap: 0.35rem; margin: 0 }
+.legend li::before { content: ""; box-sizing: border-box; width: 0.7rem; height: 0.7rem; border-radius: 50% }
+.legend .key-dot::before { width: 4px; height: 4px; background: #ffd866 }
+.legend .key-mat::before { width: 2px; border-radius: 0; background: white }
+.key-table::before { border: 2px solid var(--water) }
+.key-vehicle::before { background: #f4701f }

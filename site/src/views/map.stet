@@ -10,24 +10,32 @@ import ../rules/course { Street }
 import ../rules/survey { Placed, locate }
 import ../rules/waves { Wave }
 
-pub const runners_a_dot = 3
+const runners_a_dot = 3
 
 pub view CourseMap() {
-  <Zoomable label="Course map" most={4.0} fills={true} class="map">
-    <svg
-      viewBox="0 0 {geography.width} {geography.height}"
-      role="img"
-      aria-label="The course through Port Alder"
-    >
-      <Scenery/>
-      for street in Street.all { <Road street={street}/> }
-      for wave in Wave.all { <Pen wave={wave}/> <Dots wave={wave}/> }
-      <Mats/>
-      <Water/>
-      <ClosingVehicle/>
-      if runners_panel.followed is some(runner) { <Followed runner={runner}/> }
-    </svg>
-  </Zoomable>
+  <div class="map">
+    <Zoomable label="Course map" most={4.0} fills={true}>
+      <svg
+        viewBox="0 0 {geography.width} {geography.height}"
+        role="img"
+        aria-label="The course through Port Alder"
+      >
+        <Scenery/>
+        for street in Street.all { <Road street={street}/> }
+        for wave in Wave.all { <Pen wave={wave}/> <Dots wave={wave}/> }
+        <Mats/>
+        <Water/>
+        <ClosingVehicle/>
+        if runners_panel.followed is some(runner) { <Followed runner={runner}/> }
+      </svg>
+    </Zoomable>
+    <ul class="legend">
+      <li class="key-dot">"{runners_a_dot} runners, estimated"</li>
+      <li class="key-mat">"Timing mat"</li>
+      <li class="key-table">"Water table"</li>
+      <li class="key-vehicle">"Closing vehicle"</li>
+    </ul>
+  </div>
 }
 
 view Road(street: Street) {

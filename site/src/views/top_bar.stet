@@ -1,6 +1,7 @@
 // The race clock, the temperature, and the controls for time.
 import icons { Icon }
 import widgets/dialog
+import ./help { Help }
 import ../rehearsal { Speed }
 import ../rules/clock { time_of_day }
 
@@ -14,6 +15,7 @@ pub view TopBar() {
     <Thermometer/>
     <div class="controls">
       if rehearsal.is_over { <ScreenChoice/> } else { <ClockControls/> }
+      <Help/>
     </div>
   </header>
 }

@@ -1,0 +1,4 @@
+.help { width: min(38rem, 100vw - 2rem) }
+h2 { outline: none }
+p { color: var(--muted-foreground) }
+strong { color: var(--foreground) }

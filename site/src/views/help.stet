@@ -1,0 +1,62 @@
+// How the console works, and its keyboard shortcuts.
+import icons { Icon }
+import widgets/dialog
+import widgets/shortcuts { Command }
+import ../rehearsal { Speed }
+
+type Action = toggle_clock | take_advice | set_speed(Speed) | show_help
+
+const commands: List<Command<Action>> = [
+  Command { id: :toggle_clock, label: "Run or pause", keys: "p" },
+  Command { id: :take_advice, label: "Take the first piece of advice", keys: "a" },
+  Command { id: :set_speed(:slow), label: "2 minutes a second", keys: "1" },
+  Command { id: :set_speed(:normal), label: "5 minutes a second", keys: "2" },
+  Command { id: :set_speed(:fast), label: "20 minutes a second", keys: "3" },
+  Command { id: :show_help, label: "Show this help", keys: "?" },
+]
+
+var is_open = false
+var listener = shortcuts.Listener()
+
+pub fn hear_key(event: KeyEvent) {
+  match (@listener.press(event, commands) else return) {
+    :toggle_clock => rehearsal.toggle_clock()
+    :take_advice => rehearsal.give(rehearsal.advice.first()?.order() else return)
+    :set_speed(speed) => rehearsal.set_speed(speed)
+    :show_help => open()
+  }
+}
+
+fn open() {
+  rehearsal.pause()
+  @is_open = true
+}
+
+pub view Help() {
+  <button class="ghost icon" aria-label="How it works" on.click={open()}>
+    <Icon name={icons.circle_help}/>
+  </button>
+  if @is_open {
+    <dialog.Dialog class="help" aria-label="How it works" on.close={@is_open = false}>
+      <h2 tabindex="-1" autofocus>"How it works"</h2>
+      <p>
+        <strong>"The crowd is an estimate. "</strong>
+        "A timing mat reads bibs every 5 km, and misses about one in seventy. Between mats, each runner is carried forward at their last pace, a little slower for the distance and the heat."
+      </p>
+      <p>
+        <strong>"So is the water. "</strong>
+        "Nobody counts the cups. The console works out who has passed each table and who is coming, and runners drink more as it warms up. Those who find a table dry slow down, and are likelier to drop out."
+      </p>
+      <p>
+        <strong>"The vans are slow. "</strong>
+        "The console advises one van at a time, and never looks further ahead. When they can't keep up, holding a wave spreads the crowd out."
+      </p>
+      <p>
+        <strong>"Streets reopen behind the closing vehicle. "</strong>
+        "It picks up everyone whom it overtakes, so speeding it up costs finishers. The review comes when the last street is open, or at 17:00."
+      </p>
+      <shortcuts.Sheet commands={commands}/>
+      <footer><button on.click={@is_open = false}>"Close"</button></footer>
+    </dialog.Dialog>
+  }
+}

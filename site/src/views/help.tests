@@ -1,0 +1,34 @@
+import test_tabs { css, open_tab, wait }
+import ../helpers { clock, text_of }
+
+with test_tabs
+
+test "a rehearsal can be run from the keyboard" {
+  tab = open_tab("/")
+  tab.set_frame_rate(4)
+  for key in ["a", "3", "p"] { tab.press(key) }
+  wait(2s)
+  expect clock(tab) == "08:10" and tab.count(css(".vans .out")) == 0
+  tab.press("a")
+  expect text_of(tab, ".vans .out small") == "ready 09:28"
+}
+
+test "typing a bib doesn't change the speed" {
+  tab = open_tab("/")
+  tab.click("Runners")
+  tab.press_in("Follow a bib", "3")
+  expect tab.attribute("5 min/s", "aria-pressed") == "true"
+}
+
+test "the clock stands while the help is open" {
+  tab = open_tab("/")
+  tab.set_frame_rate(4)
+  tab.click("Run")
+  wait(1s)
+  tab.click("How it works")
+  stopped_at = clock(tab)
+  tab.press("p")
+  wait(2s)
+  tab.click("Close")
+  expect clock(tab) == stopped_at and tab.is_visible("Run")
+}
