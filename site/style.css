@@ -59,3 +59,11 @@ strong[class*="tone-"] { color: var(--tone) }
 .button-pair { display: inline-flex; gap: 0.4rem }
 .choices { display: flex; width: 100% }
 .choices button { flex: 1; height: auto; padding: 0.25rem 0 }
+
+/* On a narrow or short screen the whole page scrolls. Decisions come straight after the map. */
+@media (max-width: 68rem), (max-height: 36rem) {
+  .app { height: auto; min-height: 100dvh }
+  .console { display: flex; flex-direction: column; padding: 0.5rem }
+  .course, .desk { display: contents }
+  .course > section { order: 1 }
+}

@@ -72,3 +72,15 @@ test "the chart shows the estimated crowd, and the real one on request" {
   expect bars(attribute_of(tab, ".truth", "d"))[8]
     == runners.count(runner => runner.state == :running and 4000 <= runner.meters < 4500)
 }
+
+test "every panel fits a phone" {
+  set_time_limit(120s)
+  tab = open_console()
+  tab.resize(390, 800)
+  run_to(tab, "08:35")
+  for subject in ["Water", "Waves", "Streets", "Runners", "Log"] {
+    tab.click(subject)
+    expect not tab.overflows_horizontally(css("html"))
+    expect not tab.overflows_horizontally(css("[role=tabpanel]"))
+  }
+}

@@ -26,3 +26,12 @@ path { fill: none; stroke-linejoin: round }
 .legend .key-mat::before { width: 2px; border-radius: 0; background: white }
 .key-table::before { border: 2px solid var(--water) }
 .key-vehicle::before { background: #f4701f }
+
+@media (max-width: 68rem), (max-height: 36rem) {
+  .map { flex: none; aspect-ratio: 1000 / 560 }
+}
+
+@media (max-width: 40rem) {
+  .map { aspect-ratio: 1000 / 720 }
+  .legend { display: grid; grid-template-columns: auto auto; gap: 0 0.6rem; font-size: 0.7rem }
+}

@@ -25,7 +25,7 @@ pub view Shortages(race: Race) {
     data_table.column("name", "Table"),
     data_table.column("loads", "Vans sent"),
     data_table.column("cups_left", "Cups left"),
-    data_table.column("spells", "Dry", cell_class: "wrap"),
+    data_table.column("spells", "Dry"),
     data_table.column("turned_away", "Turned away"),
   ]
   live table = data_table.table(
@@ -34,7 +34,12 @@ pub view Shortages(race: Race) {
     @columns,
   )
 
-  <data_table.Table table={@table} label="Shortages" class="compact shortages">
+  <data_table.Table
+    table={@table}
+    label="Shortages"
+    cards={false}
+    class="compact pin-first shortages"
+  >
     view cell(row, field) {
       match field {
         "spells" if row.spells.is_empty() => <span class="muted">"never"</span>
@@ -73,7 +78,12 @@ pub view Closures(race: Race) {
   live table =
     data_table.table(Street.all.map(street => street_row(race, street)), row => row.name, @columns)
 
-  <data_table.Table table={@table} label="Street closures" class="compact closures">
+  <data_table.Table
+    table={@table}
+    label="Street closures"
+    cards={false}
+    class="compact pin-first closures"
+  >
     view cell(row, field) {
       match field {
         "name" => "{row.name}"

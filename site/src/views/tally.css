@@ -17,3 +17,12 @@ dd { margin: 0 }
 .count { font-size: 1.6rem; font-weight: 700; line-height: 1.25 }
 .detail { color: var(--muted-foreground); font-size: 0.85rem }
 .missing { color: var(--caution) }
+
+@media (max-width: 40rem) {
+  .tally { grid-template-columns: repeat(4, auto); gap: 1.3rem; padding: 0.5rem 0.75rem 1.7rem; position: relative }
+  .tally > div { position: static }
+  .tally > div + div::before { content: none }
+  dt { font-size: 0.75rem; line-height: 1.2 }
+  .count { font-size: 1.25rem }
+  .detail { position: absolute; right: 0.75rem; bottom: 0.35rem }
+}

@@ -20,3 +20,19 @@ hgroup p { color: var(--muted-foreground); font-size: 0.8rem }
 
 .controls { display: flex; flex-wrap: wrap; align-items: center; gap: 0.5rem; margin-left: auto }
 .play { min-width: 6rem }
+
+@media (max-width: 68rem) {
+  header { position: sticky; z-index: 5; top: 0; background: #0b1119 }
+}
+
+@media (max-width: 40rem) {
+  header { justify-content: space-between; gap: 0.4rem 0.5rem; padding: 0.5rem }
+  hgroup { flex: 1 }
+  hgroup p, .weather :global(svg) { display: none }
+  h1 { font-size: 0.9rem }
+  .clock { font-size: 1.7rem }
+  .weather { display: grid; grid-template-columns: auto; font-size: 0.85rem }
+  .controls { flex-wrap: nowrap; justify-content: space-between; gap: 0.25rem; width: 100% }
+  .controls .segmented button { padding-inline: 0.4rem; font-size: 0.85rem }
+  .play { min-width: 5.2rem }
+}

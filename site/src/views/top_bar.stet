@@ -51,10 +51,11 @@ view ClockControls() {
   </div>
   <button
     class="ghost"
+    aria-label="Start over"
     disabled={not rehearsal.has_begun and rehearsal.race.orders.is_empty()}
     on.click={ask_to_start_over()}
   >
-    <Icon name={icons.rotate_ccw}/>"Start over"
+    <Icon name={icons.rotate_ccw}/><span class="wide-only">"Start over"</span>
   </button>
 }
 

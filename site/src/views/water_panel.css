@@ -10,3 +10,7 @@
 .cups { width: 3rem; color: var(--foreground); text-align: right }
 
 .verdict { min-width: 6.2rem }
+
+@media (max-width: 32rem) {
+  .stock svg, .vans :global(svg), button :global(svg) { display: none }
+}

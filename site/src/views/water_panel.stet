@@ -15,7 +15,7 @@ Row is fields.Fields
 pub view WaterPanel() {
   live columns = [
     data_table.column("station", "Table", sortable: false),
-    data_table.column("stock", "Estimated cups", has_data: false),
+    data_table.column("stock", "Est. cups", has_data: false),
     data_table.column("outlook", "Outlook", has_data: false),
     data_table.column("van", "Send van", numeric: true, has_data: false),
   ]
