@@ -85,3 +85,8 @@ pub fn headline(thirsty: Int, late_streets: Int) -> Text {
 
   "{water}, {joint} {streets}."
 }
+
+// A vehicle that races round empties the course, which would otherwise pass for a perfect day.
+pub fn was_swept_hard(race: Race) -> Bool {
+  race.field.picked_up * 20 > race.desk.ledger.tally().starters
+}

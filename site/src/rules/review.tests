@@ -1,3 +1,5 @@
+import ./race { Given }
+
 const hot = Plan { morning: :hot, seed: 1 }
 
 test "a street is closed from 07:00 until it's reopened, or else until the end" {
@@ -32,3 +34,11 @@ expect headline(0, 0) == "Nobody found a table dry, and every street reopened on
 expect headline(0, 1) == "Nobody found a table dry, but 1 street stayed closed too long."
 expect headline(1200, 0) == "1,200 runners found a table dry, but every street reopened on time."
 expect headline(1, 9) == "1 runner found a table dry, and 9 streets stayed closed too long."
+
+test "the review remarks on a vehicle that swept up the field" {
+  plan = Plan { morning: :mild, seed: 1 }
+  expect not was_swept_hard(replay(plan, [], day_ends, size: 200))
+  expect was_swept_hard(
+    replay(plan, [Given { minute: 500, order: :change_gear(:fast) }], day_ends, size: 200)
+  )
+}

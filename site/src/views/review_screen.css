@@ -11,6 +11,7 @@
 header, .results, .whole { grid-column: 1 / -1 }
 header { display: flex; flex-wrap: wrap; align-items: end; justify-content: space-between; gap: 0.75rem; padding: 0 0.25rem 0.25rem }
 hgroup p { margin: 0; color: var(--heat) }
+hgroup .caveat { color: var(--trouble); font-size: 1.2rem; font-weight: 600 }
 h2 { margin: 0; font-size: 1.7rem }
 
 section, .results div { padding: 0.75rem 1rem; border-radius: var(--radius); background: var(--panel) }

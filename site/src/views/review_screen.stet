@@ -6,7 +6,9 @@ import ../rehearsal
 import ../rules/clock { streets_close, time_of_day }
 import ../rules/course { Street }
 import ../rules/race { Race }
-import ../rules/review { baseline, headline, streets_on_time, thirsty_runners, times_turned_away }
+import ../rules/review {
+  baseline, headline, streets_on_time, thirsty_runners, times_turned_away, was_swept_hard,
+}
 
 pub view ReviewScreen(race: Race) {
   <main class="review">
@@ -14,6 +16,11 @@ pub view ReviewScreen(race: Race) {
       <hgroup>
         <p>"Review of a {race.plan.morning.name} morning, up to {race.plan.morning.peak} °C"</p>
         <h2>{headline(thirsty_runners(race), Street.all.size - streets_on_time(race))}</h2>
+        if was_swept_hard(race) {
+          <p class="caveat">
+            "The closing vehicle took {race.field.picked_up.with_commas()} runners off the course."
+          </p>
+        }
       </hgroup>
       <div class="button-pair">
         <button on.click={rehearsal.start_over(1 + Random.below(1_000_000))}>

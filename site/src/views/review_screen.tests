@@ -36,6 +36,8 @@ test "the review tells what really happened" {
   expect text_of(tab, ".review h2")
     == "{thirsty} runners found a table dry, and 5 streets stayed closed too long."
   expect tab.texts(css(".figure")) == [refusals, "4 of 9", figures[0], figures[1], figures[2]]
+  expect text_of(tab, ".caveat")
+    == "The closing vehicle took {real.picked_up.with_commas()} runners off the course."
   untended = race_at(17 * 60).field.runners
   expect tab.texts(css(".aside")) == [
     "{untended.sum(runner => runner.dry_tables).with_commas()} if you'd given no orders",
