@@ -13,4 +13,5 @@ li strong { display: block; color: var(--tone); font-size: 1rem }
 li button { flex: none }
 
 .heat-warning { --tone: var(--heat) }
-.quiet { flex: 1; justify-content: center; color: var(--muted-foreground) }
+.quiet { flex: 1; flex-direction: column; justify-content: center; gap: 0.1rem; color: var(--foreground) }
+.coming { color: var(--muted-foreground) }

@@ -5,6 +5,7 @@ import ../rehearsal { Habit }
 import ../rules/clock { Minute, time_of_day }
 import ../rules/course { Station, Street }
 import ../rules/fleet { van_count }
+import ../rules/waves { Wave }
 
 pub view Decisions() {
   live is_warned =
@@ -40,7 +41,12 @@ pub view Decisions() {
           :reopen(street) => <StreetAdvice street={street}/>
         }
       }
-      if rehearsal.advice.is_empty() { <li class="quiet">{why_nothing_is_advised()}</li> }
+      if rehearsal.advice.is_empty() {
+        <li class="quiet">
+          <span class="reason">{why_nothing_is_advised()}</span>
+          <small class="coming">{coming_up()}</small>
+        </li>
+      }
     </ul>
   </section>
 }
@@ -99,4 +105,15 @@ fn why_nothing_is_advised() -> Text {
 
   ready = List.filled_by(van_count, van => fleet.trip_of(van, now)?.ends() else now).min() else now
   "Every van is out. The next is ready at {time_of_day(ready)}."
+}
+
+fn coming_up() -> Text {
+  desk = rehearsal.desk
+  if Wave.all.first_where(wave => not desk.schedule.has_gone(wave, desk.now)) is some(wave) {
+    return "The {wave.label} wave starts at {time_of_day(desk.schedule.gun(wave))}."
+  }
+
+  street = Street.all.first_where(it => it.to > desk.closure.vehicle_meters) else return ""
+  clear_at = desk.vehicle_reaches(street.to) else return "The closing vehicle is on hold."
+  "{street.label} will be clear at {time_of_day(clear_at)}."
 }

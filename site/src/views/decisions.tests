@@ -22,7 +22,8 @@ test "the heat warning pauses the clock, which stays paused while vans are sent"
   for _ in 0..3 { tab.click("Send van") }
   wait(5s)
   expect clock(tab) == "08:10"
-    and text_of(tab, ".quiet") == "Every van is out. The next is ready at 09:24."
+    and text_of(tab, ".reason") == "Every van is out. The next is ready at 09:24."
+  expect text_of(tab, ".coming") == "The Blue wave starts at 08:15."
   tab.click("See waves")
   expect tab.is_enabled("Hold Blue 5 min")
 }
@@ -35,6 +36,8 @@ test "the clock waits at each decision, and goes on once it's made" {
   expect text_of(tab, ".advice strong") == "Harbor Parade can reopen"
 
   tab.click("Reopen street")
+  expect text_of(tab, ".reason") == "Nothing needs you. The water should last."
+  expect text_of(tab, ".coming") == "Ropewalk will be clear at 10:08."
   wait(5s)
   expect clock(tab) == "10:08" and text_of(tab, ".advice strong") == "Ropewalk can reopen"
 

@@ -72,5 +72,5 @@ fn van_place(van: Int, trip: Trip?) -> Point {
   now = F64(rehearsal.now) + rehearsal.part_minute
   minutes_out = min(now - F64(out.left), F64(out.starts_back() + out.station.drive) - now)
   if minutes_out <= 0.0 { return parked }
-  along(van_road(out.station), min(minutes_out / F64(out.station.drive), 1.0))
+  along([parked] + van_road(out.station)[1..], min(minutes_out / F64(out.station.drive), 1.0))
 }
