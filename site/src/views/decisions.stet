@@ -1,6 +1,7 @@
 // What needs the director now.
 import icons { Icon }
 import ./desk_tabs
+import ./water_status { status_of }
 import ../rehearsal { Habit }
 import ../rules/clock { Minute, time_of_day }
 import ../rules/course { Station, Street }
@@ -94,7 +95,7 @@ view StreetAdvice(street: Street) {
 
 fn why_nothing_is_advised() -> Text {
   (fleet, now) = (rehearsal.desk.fleet, rehearsal.now)
-  if rehearsal.outlooks.all(outlook => outlook.dry_at is none) {
+  if rehearsal.outlooks.all(it => status_of(rehearsal.desk, it) is :lasting | :packed_up) {
     return "Nothing needs you. The water should last."
   }
 
