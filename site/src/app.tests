@@ -84,3 +84,16 @@ test "every panel fits a phone" {
     expect not tab.overflows_horizontally(css("[role=tabpanel]"))
   }
 }
+
+test "nothing that's pressed at random breaks the page, or unbalances the tally" {
+  set_time_limit(240s)
+  tab = open_console()
+  run_to(tab, each("07:55", "09:30"))
+  for _ in 0..6 {
+    tab.run_random_steps(10)
+    if numbers_in(text_of(tab, ".tally .count"))
+        is [starters, finishers, withdrawals, unaccounted] {
+      expect starters == finishers + withdrawals + unaccounted
+    }
+  }
+}

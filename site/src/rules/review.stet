@@ -90,3 +90,13 @@ pub fn headline(thirsty: Int, late_streets: Int) -> Text {
 pub fn was_swept_hard(race: Race) -> Bool {
   race.field.picked_up * 20 > race.desk.ledger.tally().starters
 }
+
+// Someone whom no mat ever read isn't a starter, and so isn't among those unaccounted for.
+pub fn slipped_away(race: Race) -> Int {
+  var count = 0
+  for i, runner in race.field.runners {
+    if runner.state == :went_home and race.desk.ledger.tracks[i].has_started() { count += 1 }
+  }
+
+  count
+}

@@ -7,7 +7,8 @@ import ../rules/clock { streets_close, time_of_day }
 import ../rules/course { Street }
 import ../rules/race { Race }
 import ../rules/review {
-  baseline, headline, streets_on_time, thirsty_runners, times_turned_away, was_swept_hard,
+  baseline, headline, slipped_away, streets_on_time, thirsty_runners, times_turned_away,
+  was_swept_hard,
 }
 
 pub view ReviewScreen(race: Race) {
@@ -68,16 +69,6 @@ view Results(race: Race) {
       "{slipped_away(race).with_commas()} went home without a word"
     </Result>
   </dl>
-}
-
-// Someone whom no mat ever read isn't a starter, and so isn't among those unaccounted for.
-fn slipped_away(race: Race) -> Int {
-  var count = 0
-  for i, runner in race.field.runners {
-    if runner.state == :went_home and race.desk.ledger.tracks[i].has_started() { count += 1 }
-  }
-
-  count
 }
 
 view Result(label: Str, figure: Str, children: view()) {
