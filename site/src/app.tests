@@ -37,6 +37,7 @@ test "the tally balances, and agrees with the real runners" {
   tab = open_console()
   expect text_of(tab, ".tally .count") == "0 | 0 | 0 | 0"
   run_to(tab, "11:00")
+  expect text_of(tab, ".weather strong, .weather small") == "30 °C | forecast high 31 °C"
   [starters, finishers, withdrawals, unaccounted] =
     numbers_in(text_of(tab, ".tally .count")) else panic("four figures")
   expect starters == finishers + withdrawals + unaccounted

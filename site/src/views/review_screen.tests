@@ -67,6 +67,13 @@ test "the review tells what really happened" {
   expect tab.count(css("svg .shortage")) == real.tables.sum(water => water.shortages.size)
   expect tab.count(css("svg .late")) == 5
 
+  // Harbor Parade was promised for minute 115, and reopened in minute 120.
+  expect tab.count(css("svg .late[d='M552.9 374H571.3V344.1H552.9z']")) == 1
+  expect attribute_of(tab, "svg .vehicle", "d").ends_with("L1270 14")
+  expect attribute_of(tab, ".band.wave-blue", "d").starts_with("M221.9 374L")
+  x = (130.0 + 1140.0 * F64(spell.from - 470) / 310.0).round_to(1)
+  expect tab.count(css("svg .shortage[d^='M{x} 297.2H']")) == 1
+
   tab.click("Console")
   expect tab.texts(css(".tally .count"))[1..] == figures
   tab.click("Review")

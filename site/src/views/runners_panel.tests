@@ -18,6 +18,9 @@ test "a runner whom a mat missed is listed there, until the next mat sees them" 
   tab.click("Follow bib {bib}")
   expect text_of(tab, ".standing").starts_with("Missing at 5 km, where they were due at 08:")
   expect splits(tab)[1..3] == ["missing", "–"] and tab.count(css(".followed")) == 0
+  due = text_of(tab, ".standing").cut_last(':').1?.to_int() else 0
+  expect tab.texts(css("tr:has([aria-label='Follow bib {bib}']) td"))
+    == ["{bib}", name_of(bib - 1), "5 km", "{32 - due} min"]
   listed = tab.count(css(".missing-list .link"))
   expect text_of(tab, ".tally .missing") == "{listed} missing"
 

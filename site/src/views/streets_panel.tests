@@ -1,5 +1,6 @@
 import test_tabs { css }
-import ../helpers { open_console, run_to, text_of }
+import ../helpers { open_console, race_at, run_to, text_of }
+import ../rules/race { Given }
 
 with test_tabs
 
@@ -40,4 +41,16 @@ test "the vehicle's speed sets when streets are due" {
   expect text_of(tab, ".vehicle .hint")
     == "The closing vehicle is held at 0.9 km. No street ahead of it can reopen."
   expect tab.texts(css(".when")) == List.filled(9, "on hold")
+}
+
+test "the runners whom a fast vehicle would overtake are foretold to within a twentieth" {
+  tab = open_console()
+  run_to(tab, "09:00")
+  tab.click("Streets")
+  tab.click("Fast")
+  foretold =
+    text_of(tab, ".vehicle .hint").replace(",", "").words().list().filter_map(word => word.to_int())
+  really =
+    race_at(17 * 60, orders: [Given { minute: 540, order: :change_gear(:fast) }]).field.picked_up
+  expect foretold.size == 1 and (foretold[0] - really).abs() * 20 <= really
 }

@@ -1,5 +1,6 @@
 import test_tabs { css }
 import ../helpers { attribute_of, open_console, race_at, run_to, text_of }
+import ../rules/outlook { outlooks }
 
 with test_tabs
 
@@ -49,4 +50,17 @@ test "a table that's left alone drains as the real one does, reports dry, and is
   expect tab.texts(css(".verdict strong"))[0] == "Reports dry"
   run_to(tab, "09:32")
   expect tab.texts(css(".verdict strong"))[0] == "Packed up" and tab.is_disabled(to_ropery)
+}
+
+test "a table's figures and its little chart follow its outlook" {
+  tab = open_console()
+  run_to(tab, "08:20")
+  tab.click(to_guildhall)
+  desk = race_at(8 * 60 + 20).desk
+  expect tab.texts(css(".verdict small"))[1] == "{outlooks(desk)[1].cups_short.with_commas()} short"
+
+  // The van arrives 40 minutes after the console opened, and the chart has a point every three.
+  charts = "tr:has([aria-label='{to_guildhall}'])"
+  expect attribute_of(tab, "{charts} .level", "d").contains("L39 -9000L42 -11500")
+  expect attribute_of(tab, "{charts} .present", "d") == "M30 0V-11500"
 }
