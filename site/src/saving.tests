@@ -1,5 +1,6 @@
-import test_tabs { css, wait }
+import test_tabs { BrowserTab, css, wait }
 import ./helpers { clock, open_console, run_to, text_of }
+import ./rules/course { Street }
 
 with test_tabs
 
@@ -45,4 +46,42 @@ test "a saved order that breaks a rule is dropped" {
   tab.click("Log")
   expect text_of(tab, ".log .order") == "Held the Gold wave 5 min"
     and tab.count(css(".curb.open")) == 0
+}
+
+fn reopen_as(saved: Saved) -> BrowserTab {
+  tab = open_console()
+  tab.store(:local, "rehearsal", json.encode(saved))
+  tab.reload()
+  tab
+}
+
+test "a director who has emptied the depot is told so" {
+  set_time_limit(120s)
+  orders = List.filled_by(20, i => Given { minute: 470 + i * 10, order: :send_van(:guildhall) })
+  tab = reopen_as(Saved { orders: orders + reopenings(660), minute: 660 })
+  expect text_of(tab, ".reason") == "Water is short, and the depot is empty."
+}
+
+fn reopenings(minute: Minute) -> List<Given> {
+  Street.all.map(street => Given { minute, order: :reopen(street) })
+}
+
+test "a finished rehearsal opens at its review, and again after going back into it" {
+  set_time_limit(120s)
+  tab = reopen_as(Saved { orders: reopenings(920), minute: 920 })
+  tab.click("Console")
+  tab.click("Log")
+  tab.click("Go back to before order 9")
+  tab.click(css("dialog button", text: "Go back"))
+  tab.click("Reopen street")
+  expect tab.is_visible("Rehearse again")
+}
+
+test "only asking for different runners changes the field" {
+  set_time_limit(120s)
+  button = each("Rehearse again", "Try different runners")
+  tab = reopen_as(Saved { minute: 17 * 60 })
+  tab.click(button)
+  saved = json.decode<Saved>(tab.stored(:local, "rehearsal") else "")
+  expect (saved.plan.seed == 1) == (button == "Rehearse again") and saved.minute == console_opens
 }

@@ -57,3 +57,11 @@ test "an hour ahead, the console knows to five minutes when a table will really 
   expected = outlooks(replay(plan, [], really - 60).desk)[Int(station)].dry_at else 0
   expect (expected - really).abs() <= 5
 }
+
+test "runners who are due at a table this minute are still to come" {
+  var desk = stampede(480, 505)
+  wait_until(edit desk, 550)
+  expect outlooks(desk)[2].dry_at == 550 and outlooks(desk)[2].cups_left == 8000
+  wait_until(edit desk, 551)
+  expect outlooks(desk)[2].runners_to_come == 0 and outlooks(desk)[2].cups_left == 0
+}

@@ -82,3 +82,15 @@ test "a street that was passed over doesn't keep the clock waiting once a van is
   tab.click("Send van")
   expect tab.is_visible("Pause")
 }
+
+test "after starting over, advice that was passed over stops the clock again" {
+  set_time_limit(120s)
+  tab = begin("Mild")
+  wait(10s)
+  tab.click("Run")
+  tab.click("Start over")
+  tab.click(css("dialog button", text: "Start over"))
+  tab.click("Begin the rehearsal")
+  wait(10s)
+  expect clock(tab) == "09:27"
+}
