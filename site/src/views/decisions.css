@@ -13,5 +13,11 @@ li strong { display: block; color: var(--tone); font-size: 1rem }
 li button { flex: none }
 
 .heat-warning { --tone: var(--heat) }
+.heat-warning button { border: 1px solid var(--heat) }
 .quiet { flex: 1; flex-direction: column; justify-content: center; gap: 0.1rem; color: var(--foreground) }
 .coming { color: var(--muted-foreground) }
+
+@media (max-width: 32rem) {
+  .decisions { height: auto; min-height: 11rem }
+  li :global(svg) { display: none }
+}

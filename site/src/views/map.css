@@ -1,5 +1,5 @@
 .map { position: relative; flex: 1; min-height: 0; overflow: hidden; border-radius: var(--radius); background: var(--ground) }
-svg { display: block; width: 100%; height: 100%; user-select: none }
+svg { display: block; width: 100%; height: 100%; overflow: visible; user-select: none }
 path { fill: none; stroke-linejoin: round }
 
 .curb { stroke: #4a5a70; stroke-width: 22 }

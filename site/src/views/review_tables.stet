@@ -25,7 +25,7 @@ pub view Shortages(race: Race) {
     data_table.column("name", "Table"),
     data_table.column("loads", "Vans sent"),
     data_table.column("cups_left", "Cups left"),
-    data_table.column("spells", "Dry"),
+    data_table.column("spells", "Dry", numeric: true),
     data_table.column("turned_away", "Turned away"),
   ]
   live table = data_table.table(
