@@ -29,7 +29,7 @@ pub type Desk {
 }
   claim @entries.size == @ledger.tracks.size
   // The closing vehicle never sets off ahead of a wave.
-  claim @closure.vehicle_meters == 0 or every wave: Wave { @schedule.has_gone(wave, @now) }
+  claim @closure.vehicle_meters == 0 or every wave: Wave { @schedule.gun(wave) <= @now }
 
 pub fn Desk.new(take entries: List<Entry>) -> Desk {
   Desk { ledger: Ledger(entries.size), entries }
@@ -55,6 +55,9 @@ pub fn Desk.vehicle_reaches(self, meters: Int) -> Minute? {
 pub fn Desk.obey(edit self, order: Order) -> Bool {
   claim result or identical(self, old self)
   claim @closure.vehicle_meters == old @closure.vehicle_meters
+  claim every wave: Wave {
+    if (old @schedule).gun(wave) <= @now { @schedule.gun(wave) == (old @schedule).gun(wave) }
+  }
 
   match order {
     :delay(wave) => @schedule.delay(wave, @now)

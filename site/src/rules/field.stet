@@ -115,7 +115,9 @@ pub fn Field.sweep(edit self, vehicle_meters: Int, now: Minute) {
 }
 
 pub spec fn Field.is_clear_behind(self, meters: Int) -> Bool {
-  every runner in @runners { not runner.is_on_the_road() or runner.meters >= meters }
+  every runner in @runners {
+    if runner.state is :running | :resting { runner.meters >= meters }
+  }
 }
 
 pub fn Field.take_signals(edit self, now: Minute) -> List<Signal> {

@@ -85,9 +85,9 @@ pub data Tally { starters: Int, finishers: Int, withdrawals: Int, unaccounted: I
 pub fn Ledger.tally(self) -> Tally {
   claim result.starters == result.finishers + result.withdrawals + result.unaccounted
   claim result.starters == @tracks.count(track => track.has_started())
-  claim result.finishers == @tracks.count(track => track.was_read_at(finish_mat))
+  claim result.finishers == @tracks.count(track => track.reads[finish_mat] is not none)
   claim result.withdrawals
-    == @tracks.count(track => track.has_withdrawn and not track.was_read_at(finish_mat))
+    == @tracks.count(track => track.has_withdrawn and track.reads[finish_mat] is none)
 
   var tally = Tally { starters: 0, finishers: 0, withdrawals: 0, unaccounted: 0 }
   for track in @tracks {

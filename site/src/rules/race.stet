@@ -27,7 +27,7 @@ pub type Race {
 pub proof fn nobody_meets_traffic(race: Race, street: Street) {
   require race.desk.closure.offered().has(street) or race.desk.closure.is_open(street)
   claim every runner in race.field.runners {
-    not (runner.is_on_the_road() and runner.meters < street.to)
+    if runner.state is :running | :resting { runner.meters >= street.to }
   }
 }
 
