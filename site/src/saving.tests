@@ -85,3 +85,17 @@ test "only asking for different runners changes the field" {
   saved = json.decode<Saved>(tab.stored(:local, "rehearsal") else "")
   expect (saved.plan.seed == 1) == (button == "Rehearse again") and saved.minute == console_opens
 }
+
+test "two tabs each run a rehearsal of their own, and the last to move is kept" {
+  set_time_limit(120s)
+  (first, second) = (open_console(), open_console())
+  first.click("Send a van to Ropery, 34 min away")
+  second.click("Run")
+  run_to(first, "08:05")
+  second.click("Pause")
+  expect first.count(css(".vans .out")) == 1 and second.count(css(".vans .out")) == 0
+
+  first.click("Send a van to Chapel, 32 min away")
+  second.reload()
+  expect clock(second) == "08:05" and second.count(css(".vans .out")) == 2
+}
