@@ -92,6 +92,9 @@ fn switch_to(take other: Race) {
   @passed_over.clear()
   @prefers_console = false
   stop_clock(:paused)
+
+  // The task below wouldn't notice a step back of less than ten minutes.
+  saving.save(@race)
 }
 
 // While the clock runs, this saves at each order, and at every ten minutes of the race.

@@ -99,3 +99,12 @@ test "two tabs each run a rehearsal of their own, and the last to move is kept" 
   second.reload()
   expect clock(second) == "08:05" and second.count(css(".vans .out")) == 2
 }
+
+test "starting over is kept across a reload, however little had happened" {
+  tab = open_console()
+  run_to(tab, "07:57")
+  tab.click("Start over")
+  tab.click(css("dialog button", text: "Start over"))
+  tab.reload()
+  expect clock(tab) == "07:50"
+}
