@@ -108,3 +108,28 @@ test "starting over is kept across a reload, however little had happened" {
   tab.reload()
   expect clock(tab) == "07:50"
 }
+
+const first_release_save = `{"plan":{"morning":"scorching","seed":42},"minute":690,"orders":[`
+  + `{"minute":490,"order":{"send_van":"chapel"}},{"minute":490,"order":{"delay":"blue"}},`
+  + `{"minute":491,"order":{"delay":"green"}},{"minute":495,"order":{"bring_forward":"green"}},`
+  + `{"minute":590,"order":{"reopen":"harbor"}},{"minute":600,"order":{"change_gear":"fast"}}]}`
+
+// A save is played again, so a change to the simulation would rewrite what people have kept. The
+// tally here was recorded from the first release.
+test "a rehearsal that the first release saved comes back as it was" {
+  set_time_limit(120s)
+  tab = open_console()
+  tab.store(:local, "rehearsal", first_release_save)
+  tab.reload()
+  expect text_of(tab, ".clock, .tally .count") == "11:30 | 5,819 | 350 | 2,925 | 2,544"
+
+  tab.click("Log")
+  expect tab.texts(css(".log .order")) == [
+    "Sent a van to Chapel",
+    "Held the Blue wave 5 min",
+    "Held the Green wave 5 min",
+    "Brought the Green wave forward 5 min",
+    "Reopened Harbor Parade",
+    "Set the closing vehicle to Fast",
+  ]
+}
