@@ -20,6 +20,14 @@ pub type Closure {
   claim every street: Street {
     if @reopenings.has(street) { street.to <= @vehicle_meters }
   }
+  claim every method { @can_follow(old self) }
+
+// The vehicle never backs up, and a street that has reopened keeps its time.
+pub spec fn Closure.can_follow(self, earlier: Closure) -> Bool {
+  @vehicle_meters >= earlier.vehicle_meters and every street: Street {
+    if earlier.reopenings.get(street) is some(minute) { @reopenings.get(street) == some(minute) }
+  }
+}
 
 pub fn Closure.new() -> Closure { Closure {} }
 
@@ -44,7 +52,7 @@ pub fn Closure.offered(self) -> List<Street> {
 
 pub fn Closure.reopen(edit self, street: Street, now: Minute) -> Bool {
   claim result == (old self).is_offered(street)
-  claim @vehicle_meters == old @vehicle_meters
+  claim @vehicle_meters == old @vehicle_meters and @gear == old @gear
   claim every other: Street {
     @reopened_at(other)
       == (if result and other == street { some(now) } else { (old self).reopened_at(other) })
@@ -57,13 +65,17 @@ pub fn Closure.reopen(edit self, street: Street, now: Minute) -> Bool {
 
 // Returns false if that would change nothing.
 pub fn Closure.change_gear(edit self, gear: Gear) -> Bool {
+  claim result == (gear != old @gear and @vehicle_meters < course_meters)
+  claim identical(self, Closure { ..old self, gear: if result { gear } else { old @gear } })
+
   if gear == @gear or @is_at_finish() { return false }
   @gear = gear
   true
 }
 
 pub fn Closure.drive_a_minute(edit self) {
-  claim @vehicle_meters >= old @vehicle_meters
+  claim @vehicle_meters == min(old @vehicle_meters + @gear.meters_a_minute, course_meters)
+  claim identical(self, Closure { ..old self, vehicle_meters: @vehicle_meters })
 
   @vehicle_meters = min(@vehicle_meters + @gear.meters_a_minute, course_meters)
 }

@@ -2,8 +2,8 @@
 // simulated runners.
 import ./clock { Minute, Second, console_opens }
 import ./closure { Closure, Gear }
-import ./course { Mat, Station, Street }
-import ./fleet { Fleet }
+import ./course { Mat, Station, Street, course_meters }
+import ./fleet { Fleet, Trip, Van }
 import ./ledger { Ledger }
 import ./start_list { Entry }
 import ./waves { Schedule, Wave }
@@ -30,6 +30,21 @@ pub type Desk {
   claim @entries.size == @ledger.tracks.size
   // The closing vehicle never sets off ahead of a wave.
   claim @closure.vehicle_meters == 0 or every wave: Wave { @schedule.gun(wave) <= @now }
+  claim every method { @can_follow(old self) }
+
+// What has happened stays so: a reopening, a gun, a van's trip, a read or a withdrawal.
+pub spec fn Desk.can_follow(self, earlier: Desk) -> Bool {
+  @now >= earlier.now
+    and identical(@entries, earlier.entries)
+    and @closure.can_follow(earlier.closure)
+    and @ledger.can_follow(earlier.ledger)
+    and @fleet.trips.starts_with(earlier.fleet.trips)
+    and every wave: Wave {
+      if earlier.schedule.gun(wave) <= earlier.now {
+        @schedule.gun(wave) == earlier.schedule.gun(wave)
+      }
+    }
+}
 
 pub fn Desk.new(take entries: List<Entry>) -> Desk {
   Desk { ledger: Ledger(entries.size), entries }
@@ -53,11 +68,9 @@ pub fn Desk.vehicle_reaches(self, meters: Int) -> Minute? {
 
 // Returns false, and changes nothing, if the order can't be carried out now.
 pub fn Desk.obey(edit self, order: Order) -> Bool {
-  claim result or identical(self, old self)
+  claim result == (old self).allows(order)
+  claim if result { @has_obeyed(order, old self) } else { identical(self, old self) }
   claim @closure.vehicle_meters == old @closure.vehicle_meters
-  claim every wave: Wave {
-    if (old @schedule).gun(wave) <= @now { @schedule.gun(wave) == (old @schedule).gun(wave) }
-  }
 
   match order {
     :delay(wave) => @schedule.delay(wave, @now)
@@ -68,7 +81,71 @@ pub fn Desk.obey(edit self, order: Order) -> Bool {
   }
 }
 
+pub spec fn Desk.allows(self, order: Order) -> Bool {
+  match order {
+    :delay(wave) => @schedule.can_delay(wave, @now)
+    :bring_forward(wave) => @schedule.can_bring_forward(wave, @now)
+    :send_van(station) =>
+      @closure.vehicle_meters < station.meters and @fleet.ready_van(@now) is not none
+    :change_gear(gear) => gear != @closure.gear and @closure.vehicle_meters < course_meters
+    :reopen(street) => street.to <= @closure.vehicle_meters and @closure.reopened_at(street) is none
+  }
+}
+
+// The order has done what it says, and nothing else has changed.
+pub spec fn Desk.has_obeyed(self, order: Order, before: Desk) -> Bool {
+  is_schedule_kept = identical(@schedule, before.schedule)
+  is_fleet_kept = identical(@fleet, before.fleet)
+  is_closure_kept = identical(@closure, before.closure)
+  identical(self, Desk { ..before, schedule: @schedule, fleet: @fleet, closure: @closure })
+    and match order {
+      :delay(wave) =>
+        is_fleet_kept and is_closure_kept and @schedule.is_shift_of(before.schedule, wave, 5)
+      :bring_forward(wave) =>
+        is_fleet_kept and is_closure_kept and @schedule.is_shift_of(before.schedule, wave, -5)
+      :send_van(station) => is_schedule_kept and is_closure_kept and any van: Van {
+        @fleet.trips == before.fleet.trips + [Trip { van, station, left: @now }]
+      }
+      :change_gear(gear) => is_schedule_kept
+        and is_fleet_kept
+        and @closure.gear == gear
+        and @closure.vehicle_meters == before.closure.vehicle_meters
+        and every street: Street {
+          @closure.reopened_at(street) == before.closure.reopened_at(street)
+        }
+      :reopen(opened) => is_schedule_kept
+        and is_fleet_kept
+        and @closure.gear == before.closure.gear
+        and @closure.vehicle_meters == before.closure.vehicle_meters
+        and every street: Street {
+          @closure.reopened_at(street)
+            == (if street == opened { some(@now) } else { before.closure.reopened_at(street) })
+        }
+    }
+}
+
 pub fn Desk.pass_a_minute(edit self, morning: Morning) {
+  claim identical(self, Desk {
+    ..old self,
+    now: old @now + 1,
+    forecast: @forecast,
+    closure: @closure,
+  })
+
+  // The vehicle sets off 10 minutes after the last gun. It goes as far as its gear says, and
+  // reopens nothing.
+  claim @closure.vehicle_meters
+    == if old @now < @schedule.gun(:gold) + 10 {
+      old @closure.vehicle_meters
+    } else {
+      min(old @closure.vehicle_meters + @closure.gear.meters_a_minute, course_meters)
+    }
+
+  claim @closure.gear == old @closure.gear
+  claim every street: Street {
+    @closure.reopened_at(street) == (old @closure).reopened_at(street)
+  }
+
   if @now >= @schedule.vehicle_leaves() { @closure.drive_a_minute() }
   @now += 1
   if @now >= warning_comes { @forecast = morning }

@@ -52,6 +52,15 @@ pub fn Track.standing(self) -> Standing {
 // A runner is known by their place in `tracks`.
 pub type Ledger { pub readonly tracks: List<Track> }
 
+// No read has been lost or altered, and no withdrawal has been forgotten.
+pub spec fn Ledger.can_follow(self, earlier: Ledger) -> Bool {
+  @tracks.size == earlier.tracks.size and every i, track in earlier.tracks {
+    (@tracks[i].has_withdrawn or not track.has_withdrawn) and every mat in 0..mat_count {
+      track.reads[mat] is none or @tracks[i].reads[mat] == track.reads[mat]
+    }
+  }
+}
+
 pub fn Ledger.new(runners: Size) -> Ledger { Ledger { tracks: List.filled(runners, Track()) } }
 
 // If a mat reads a runner twice, the first read stands.

@@ -22,6 +22,7 @@ pub type Race {
   pub readonly vehicle_trail: List<Int> = [0],
 }
   claim @field.is_clear_behind(@desk.closure.vehicle_meters)
+  claim every method { @desk.can_follow(old @desk) and @plan == old @plan }
 
 // Whatever the console believes, nobody is really on a street that's offered or open to traffic.
 pub proof fn nobody_meets_traffic(race: Race, street: Street) {
@@ -60,6 +61,16 @@ pub fn Race.is_over(self) -> Bool {
 }
 
 pub fn Race.give(edit self, order: Order) -> Bool {
+  claim result == (not (old self).is_over() and (old @desk).allows(order))
+  claim if result {
+    @desk.has_obeyed(order, old @desk)
+      and @orders == old @orders + [Given { minute: @desk.now, order }]
+      and identical(@field, old @field)
+      and @vehicle_trail == old @vehicle_trail
+  } else {
+    identical(self, old self)
+  }
+
   if @is_over() or not @desk.obey(order) { return false }
   @orders.push(Given { minute: @desk.now, order })
   true

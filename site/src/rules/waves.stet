@@ -47,11 +47,7 @@ pub fn Schedule.can_bring_forward(self, wave: Wave, now: Minute) -> Bool {
 // Holds this wave, and so all those behind it.
 pub fn Schedule.delay(edit self, wave: Wave, now: Minute) -> Bool {
   claim result == (old self).can_delay(wave, now)
-  claim every other: Wave {
-    @gun(other)
-      == (old self).gun(other) + (if result and Int(other) >= Int(wave) { delay_step } else { 0 })
-  }
-
+  claim @is_shift_of(old self, wave, if result { delay_step } else { 0 })
   claim keeps_the_past(old self, self, now)
 
   if not @can_delay(wave, now) { return false }
@@ -61,11 +57,7 @@ pub fn Schedule.delay(edit self, wave: Wave, now: Minute) -> Bool {
 
 pub fn Schedule.bring_forward(edit self, wave: Wave, now: Minute) -> Bool {
   claim result == (old self).can_bring_forward(wave, now)
-  claim every other: Wave {
-    @gun(other)
-      == (old self).gun(other) - (if result and Int(other) >= Int(wave) { delay_step } else { 0 })
-  }
-
+  claim @is_shift_of(old self, wave, if result { -delay_step } else { 0 })
   claim keeps_the_past(old self, self, now)
 
   if not @can_bring_forward(wave, now) { return false }
@@ -75,6 +67,13 @@ pub fn Schedule.bring_forward(edit self, wave: Wave, now: Minute) -> Bool {
 
 fn shifted(guns: [Minute], first: Wave, minutes: Int) -> List<Minute> {
   List.filled_by(guns.size, i => guns[i] + (if i >= Int(first) { minutes } else { 0 }))
+}
+
+// This wave and those behind it have moved by these minutes, and those ahead of it haven't.
+pub spec fn Schedule.is_shift_of(self, before: Schedule, first: Wave, minutes: Int) -> Bool {
+  every wave: Wave {
+    @gun(wave) == before.gun(wave) + (if Int(wave) >= Int(first) { minutes } else { 0 })
+  }
 }
 
 // A gun that has gone isn't moved, and one that hasn't isn't moved into the past.

@@ -54,3 +54,16 @@ test "the runners whom a fast vehicle would overtake are foretold to within a tw
     race_at(17 * 60, orders: [Given { minute: 540, order: :change_gear(:fast) }]).field.picked_up
   expect foretold.size == 1 and (foretold[0] - really).abs() * 20 <= really
 }
+
+test "a street that has reopened keeps its time, whatever the vehicle is told" {
+  tab = open_console()
+  tab.click("Streets")
+  run_to(tab, "09:30")
+  tab.click("Reopen Harbor Parade")
+  run_to(tab, "09:31")
+  for gear in Gear.all {
+    tab.click(gear.label)
+    expect tab.attribute(gear.label, "aria-pressed") == "true"
+    expect tab.texts(css(".when"))[0] == "open 09:30" and tab.count(css(".curb.open")) == 1
+  }
+}
