@@ -28,8 +28,9 @@ pub type Desk {
   pub readonly radioed_dry: List<Station> = [],
 }
   claim @entries.size == @ledger.tracks.size
-  // The closing vehicle never sets off ahead of a wave.
+  // The closing vehicle never sets off ahead of a wave, and gives the last a ten-minute start.
   claim @closure.vehicle_meters == 0 or every wave: Wave { @schedule.gun(wave) <= @now }
+  claim @closure.vehicle_meters == 0 or @now > @schedule.gun(:gold) + 10
   claim every method { @can_follow(old self) }
 
 // What has happened stays so: a reopening, a gun, a van's trip, a read or a withdrawal.

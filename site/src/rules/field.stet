@@ -19,7 +19,6 @@ pub type Field {
   pub readonly runners: List<Runner>,
   // There's one for each Station, in the same order.
   pub readonly tables: List<WaterTable>,
-  pub readonly picked_up: Int = 0,
   signals: List<Signal> = [],
 }
 
@@ -31,6 +30,8 @@ pub fn Field.new(entries: [Entry], edit rng: random.Rng) -> Field {
 }
 
 pub fn Field.table_at(self, station: Station) -> read WaterTable { @tables[Int(station)] }
+
+pub fn Field.picked_up(self) -> Int { @runners.count(runner => runner.state == :picked_up) }
 
 pub fn Field.restock(edit self, station: Station, cups: Int) { @tables[Int(station)].restock(cups) }
 
@@ -104,11 +105,15 @@ fn Field.drop_out(edit self, i: Int, now: Minute) {
 // The closing vehicle takes aboard everyone whom it has overtaken, and reports them.
 pub fn Field.sweep(edit self, vehicle_meters: Int, now: Minute) {
   claim @is_clear_behind(vehicle_meters)
+  claim @runners.size == old @runners.size and identical(@tables, old @tables)
+  claim every i, was in old @runners {
+    is_overtaken = was.state is :running | :resting and was.meters < vehicle_meters
+    identical(@runners[i], if is_overtaken { Runner { ..was, state: :picked_up } } else { was })
+  }
 
   for i, edit runner in @runners {
     if runner.is_on_the_road() and runner.meters < vehicle_meters {
-      runner.state = :withdrawn
-      @picked_up += 1
+      runner.state = :picked_up
       @signals.push(Signal { runner: i, news: :withdrawal, due: now })
     }
   }

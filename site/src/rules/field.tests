@@ -55,3 +55,13 @@ test "the console hears of a dropout from a marshal or the closing vehicle, or n
   expect told == (if exit is :tells_a_marshal(_) { 1 } else { 0 })
   expect found == (if exit == :sits_down { 1 } else { 0 })
 }
+
+test "the closing vehicle takes a runner only once it's past them, anywhere on the course" {
+  (minute, meters) = each((481, 100), (540, 11_900), (691, 42_100))
+  var field = lone_runner()
+  field.run_until(minute)
+  field.sweep(meters, minute)
+  expect field.runners[0].state == :running and field.picked_up() == 0
+  field.sweep(meters + 1, minute)
+  expect field.runners[0].state == :picked_up and field.picked_up() == 1
+}

@@ -6,6 +6,7 @@ import ./course { Station, Street }
 import ./desk { Desk, Order }
 import ./field { Field }
 import ./start_list
+import ./waves { minutes_to_clear }
 import ./weather { Morning }
 
 // `seed` picks the field of runners.
@@ -22,14 +23,27 @@ pub type Race {
   pub readonly vehicle_trail: List<Int> = [0],
 }
   claim @field.is_clear_behind(@desk.closure.vehicle_meters)
+  // The closing vehicle takes nobody whom it hasn't overtaken.
+  claim every runner in @field.runners {
+    if runner.state == :picked_up { runner.meters < @desk.closure.vehicle_meters }
+  }
+  // Nobody is left in a pen once their wave has had time to clear the start.
+  claim every runner in @field.runners {
+    if runner.state == :waiting {
+      @desk.now < @desk.schedule.gun(runner.wave) + minutes_to_clear
+    }
+  }
   claim every method { @desk.can_follow(old @desk) and @plan == old @plan }
 
-// Whatever the console believes, nobody is really on a street that's offered or open to traffic.
+// Whatever the console believes, nobody is really on a street that's offered or open to traffic,
+// or has still to run it.
 pub proof fn nobody_meets_traffic(race: Race, street: Street) {
   require race.desk.closure.offered().has(street) or race.desk.closure.is_open(street)
   claim every runner in race.field.runners {
     if runner.state is :running | :resting { runner.meters >= street.to }
   }
+
+  claim every runner in race.field.runners { runner.state != :waiting }
 }
 
 pub fn Race.new(plan: Plan, size: Size = start_list.field_size) -> Race {

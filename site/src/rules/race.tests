@@ -34,7 +34,7 @@ test "in the end the ledger agrees with what really happened" (
 
   expect tally.finishers == runners.count(runner => runner.state == :finished)
   if race.desk.closure.is_at_finish() {
-    expect tally.withdrawals == runners.count(runner => runner.state == :withdrawn)
+    expect tally.withdrawals == runners.count(runner => runner.state is :withdrawn | :picked_up)
     expect tally.unaccounted <= runners.count(runner => runner.state == :went_home)
   }
 

@@ -88,7 +88,7 @@ pub fn headline(thirsty: Int, late_streets: Int) -> Text {
 
 // A vehicle that races round empties the course, which would otherwise pass for a perfect day.
 pub fn was_swept_hard(race: Race) -> Bool {
-  race.field.picked_up * 20 > race.desk.ledger.tally().starters
+  race.field.picked_up() * 20 > race.desk.ledger.tally().starters
 }
 
 // Someone whom no mat ever read isn't a starter, and so isn't among those unaccounted for.

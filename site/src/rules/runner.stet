@@ -11,7 +11,10 @@ const unread_share = 0.015
 const walking_speed = 80.0
 
 // A runner who is `resting` has dropped out, and sits by the road until the closing vehicle comes.
-pub type State = absent | waiting | running | resting | finished | withdrawn | went_home
+// One who is `withdrawn` dropped out and told a marshal, and one who `went_home` told nobody.
+pub type State = absent | waiting | running | resting | finished | withdrawn | picked_up | went_home
+
+type StartDelay = Int where 0 <= it < minutes_to_clear * 60
 
 // What a runner does after dropping out.
 pub type Exit = tells_a_marshal(minutes_later: Int) | sits_down | slips_away
@@ -19,7 +22,7 @@ pub type Exit = tells_a_marshal(minutes_later: Int) | sits_down | slips_away
 pub data Runner {
   wave: Wave,
   state: State,
-  seconds_behind_gun: Int,
+  seconds_behind_gun: StartDelay,
   fresh_speed: F64,
   // How much distance and heat slow them, where 1 is average.
   frailty: F64,

@@ -51,7 +51,7 @@ test "the runners whom a fast vehicle would overtake are foretold to within a tw
   foretold =
     text_of(tab, ".vehicle .hint").replace(",", "").words().list().filter_map(word => word.to_int())
   really =
-    race_at(17 * 60, orders: [Given { minute: 540, order: :change_gear(:fast) }]).field.picked_up
+    race_at(17 * 60, orders: [Given { minute: 540, order: :change_gear(:fast) }]).field.picked_up()
   expect foretold.size == 1 and (foretold[0] - really).abs() * 20 <= really
 }
 
