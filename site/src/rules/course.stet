@@ -45,6 +45,10 @@ pub table Street | label: Str      | from: Int | to: Int       | promised: Minut
 pub fn kilometers(meters: Int) -> Text { "{meters / 1000}.{meters % 1000 / 100} km" }
 
 expect kilometers(3499) == "3.4 km" and kilometers(course_meters) == "42.1 km"
+
+expect List.filled_by(mat_count, mat => mat_meters(mat))
+  == [0, 5000, 10_000, 15_000, 20_000, 25_000, 30_000, 35_000, 40_000, 42_195]
+
 expect mat_label(0) == "Start" and mat_label(8) == "40 km" and mat_label(9) == "Finish"
 
 test "the streets cover the course from end to end" {

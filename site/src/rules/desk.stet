@@ -27,7 +27,7 @@ pub type Desk {
   // The tables that have radioed that they're turning runners away. No estimate uses this.
   pub readonly radioed_dry: List<Station> = [],
 }
-  claim @entries.size == @ledger.tracks.size
+  claim @entries.size == @ledger.tracks.size and @now >= console_opens
   // The closing vehicle never sets off ahead of a wave, and gives the last a ten-minute start.
   claim @closure.vehicle_meters == 0 or every wave: Wave { @schedule.gun(wave) <= @now }
   claim @closure.vehicle_meters == 0 or @now > @schedule.gun(:gold) + 10
@@ -150,6 +150,10 @@ pub fn Desk.pass_a_minute(edit self, morning: Morning) {
   if @now >= @schedule.vehicle_leaves() { @closure.drive_a_minute() }
   @now += 1
   if @now >= warning_comes { @forecast = morning }
+}
+
+pub spec fn Desk.has_only_listened(self, before: Desk) -> Bool {
+  identical(self, Desk { ..before, ledger: @ledger, radioed_dry: @radioed_dry })
 }
 
 pub fn Desk.hear_read(edit self, runner: Int, mat: Mat, second: Second) {

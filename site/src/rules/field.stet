@@ -19,10 +19,67 @@ pub type Field {
   pub readonly runners: List<Runner>,
   // There's one for each Station, in the same order.
   pub readonly tables: List<WaterTable>,
-  signals: List<Signal> = [],
+  pub readonly signals: List<Signal> = [],
+}
+  // A runner's place agrees with their state.
+  claim every runner in @runners {
+    0 <= runner.meters <= course_meters
+      and (runner.state == :finished) == (runner.meters == course_meters)
+      and (runner.state is not :absent | :waiting or runner.meters == 0)
+  }
+  // No signal tells of something that hasn't happened.
+  claim every signal in @signals {
+    0 <= signal.runner < @runners.size and match signal.news {
+      :read(mat, _) => can_be_read(@runners[signal.runner], mat)
+      :withdrawal => @runners[signal.runner].state is :withdrawn | :picked_up
+    }
+  }
+
+// The mat saw them, or else it's the finish, where marshals did.
+pub spec fn can_be_read(runner: Runner, mat: Mat) -> Bool {
+  runner.was_seen_by(mat) or (mat == finish_mat and runner.state == :finished)
+}
+
+pub spec fn Field.has_read_due(self, runner: Int, mat: Mat, by: Minute) -> Bool {
+  any signal in @signals {
+    signal.runner == runner and signal.due <= by and signal.news is :read(at, _) and at == mat
+  }
+}
+
+pub spec fn Field.has_withdrawal_to_report(self, runner: Int) -> Bool {
+  any signal in @signals { signal.runner == runner and signal.news == :withdrawal }
+}
+
+// There's a signal for all that the console should hear of this runner, since they were as `was`.
+pub spec fn Field.has_news_of(self, i: Int, was: Runner, now: Minute) -> Bool {
+  0 <= i < @runners.size
+    and @runners[i].has_run_on_from(was)
+    and (every mat: Mat {
+      if @runners[i].was_seen_by(mat) and not was.was_seen_by(mat) { @has_read_due(i, mat, now) }
+    })
+    and (if @runners[i].state == :finished and was.state != :finished {
+      @has_read_due(i, finish_mat, now + 20)
+    })
+    and (if @runners[i].state == :withdrawn and was.state != :withdrawn {
+      @has_withdrawal_to_report(i)
+    })
+}
+
+pub spec fn Field.keeps_signals_of(self, before: Field) -> Bool {
+  every signal in before.signals { @signals.has(signal) }
+}
+
+// No other runner has changed, and no signal is lost.
+spec fn Field.has_moved_only(self, i: Int, before: Field) -> Bool {
+  @keeps_signals_of(before)
+    and @runners.size == before.runners.size
+    and every other, was in before.runners { other == i or identical(@runners[other], was) }
 }
 
 pub fn Field.new(entries: [Entry], edit rng: random.Rng) -> Field {
+  claim result.runners.size == entries.size and result.signals.is_empty()
+  claim every runner in result.runners { runner.state is :absent | :waiting }
+
   Field {
     runners: entries.map(entry => Runner(entry, edit rng)),
     tables: Station.all.map(station => WaterTable(station.opening_cups)),
@@ -37,7 +94,22 @@ pub fn Field.restock(edit self, station: Station, cups: Int) { @tables[Int(stati
 
 // Plays out the minute that begins at `now`.
 pub fn Field.run_a_minute(edit self, now: Minute, schedule: Schedule, celsius: F64) {
+  proved require now >= 0
+  claim @runners.size == old @runners.size and @keeps_signals_of(old self)
+  claim every i, was in old @runners { @has_news_of(i, was, now) }
+
+  // Each runner starts in the minute that they reach the line.
+  claim every runner in @runners {
+    if runner.state == :waiting {
+      schedule.gun(runner.wave) * 60 + runner.seconds_behind_gun >= (now + 1) * 60
+    }
+  }
+
   for i in 0..@runners.size {
+    invariant @runners.size == old @runners.size and @keeps_signals_of(old self)
+    invariant every done in 0..i { @has_news_of(done, (old @runners)[done], now) }
+    invariant every later in i..@runners.size { identical(@runners[later], (old @runners)[later]) }
+
     match @runners[i].state {
       :waiting => @start(i, now, schedule, celsius)
       :running => if @runners[i].endure(celsius) {
@@ -51,6 +123,12 @@ pub fn Field.run_a_minute(edit self, now: Minute, schedule: Schedule, celsius: F
 }
 
 fn Field.start(edit self, i: Int, now: Minute, schedule: Schedule, celsius: F64) {
+  proved require 0 <= i < @runners.size and @runners[i].state == :waiting
+  claim @has_moved_only(i, old self) and @has_news_of(i, (old @runners)[i], now)
+  claim if @runners[i].state == :waiting {
+    schedule.gun(@runners[i].wave) * 60 + @runners[i].seconds_behind_gun >= (now + 1) * 60
+  }
+
   second = schedule.gun(@runners[i].wave) * 60 + @runners[i].seconds_behind_gun
   if second / 60 > now { return }
   @runners[i].state = :running
@@ -60,6 +138,9 @@ fn Field.start(edit self, i: Int, now: Minute, schedule: Schedule, celsius: F64)
 
 // Moves a runner from this second to the end of its minute.
 fn Field.run(edit self, i: Int, second: Second, celsius: F64) {
+  proved require 0 <= i < @runners.size and @runners[i].state == :running and second >= 0
+  claim @has_moved_only(i, old self) and @has_news_of(i, (old @runners)[i], second / 60)
+
   seconds = 60 - second % 60
   stride = (@runners[i].speed(celsius) * F64(seconds) / 60.0).round().to_int_clamped(1, 1000)
   from = @runners[i].meters
@@ -68,6 +149,13 @@ fn Field.run(edit self, i: Int, second: Second, celsius: F64) {
   if to == course_meters { @runners[i].state = :finished }
 
   for mat in 1..=finish_mat {
+    invariant @has_moved_only(i, old self)
+    invariant every passed in 1..mat {
+      if from < mat_meters(passed) and @runners[i].was_seen_by(passed) {
+        @has_read_due(i, passed, second / 60)
+      }
+    }
+
     if from < mat_meters(mat) <= to {
       @cross_mat(i, mat, second + (mat_meters(mat) - from - 1) * seconds / stride)
     }
@@ -79,6 +167,13 @@ fn Field.run(edit self, i: Int, second: Second, celsius: F64) {
 }
 
 fn Field.cross_mat(edit self, i: Int, mat: Mat, second: Second) {
+  proved require 0 <= i < @runners.size and @runners[i].has_crossed(mat)
+  claim identical(@runners, old @runners)
+    and identical(@tables, old @tables)
+    and @keeps_signals_of(old self)
+  claim if @runners[i].was_seen_by(mat) { @has_read_due(i, mat, second / 60) }
+  claim if mat == finish_mat { @has_read_due(i, mat, second / 60 + 20) }
+
   is_unread = @runners[i].unread_mats.has(mat)
   if is_unread and mat != finish_mat { return }
   due = second / 60 + (if is_unread { hand_count_delay } else { 0 })
@@ -91,6 +186,9 @@ fn Field.drink(edit self, i: Int, station: Station, now: Minute, celsius: F64) {
 }
 
 fn Field.drop_out(edit self, i: Int, now: Minute) {
+  proved require 0 <= i < @runners.size and @runners[i].state == :running
+  claim @has_moved_only(i, old self) and @has_news_of(i, (old @runners)[i], now)
+
   edit runner = @runners[i]
   match runner.exit {
     :tells_a_marshal(minutes_later) => {
@@ -111,6 +209,13 @@ pub fn Field.sweep(edit self, vehicle_meters: Int, now: Minute) {
     identical(@runners[i], if is_overtaken { Runner { ..was, state: :picked_up } } else { was })
   }
 
+  claim @keeps_signals_of(old self)
+  claim every i, was in old @runners {
+    if was.state != @runners[i].state {
+      @signals.has(Signal { runner: i, news: :withdrawal, due: now })
+    }
+  }
+
   for i, edit runner in @runners {
     if runner.is_on_the_road() and runner.meters < vehicle_meters {
       runner.state = :picked_up
@@ -126,6 +231,10 @@ pub spec fn Field.is_clear_behind(self, meters: Int) -> Bool {
 }
 
 pub fn Field.take_signals(edit self, now: Minute) -> List<Signal> {
+  claim result == (old @signals).filter(signal => signal.due <= now)
+  claim @signals == (old @signals).filter(signal => signal.due > now)
+  claim identical(@runners, old @runners) and identical(@tables, old @tables)
+
   due = @signals.filter(signal => signal.due <= now)
   @signals.retain(signal => signal.due > now)
   due

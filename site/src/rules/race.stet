@@ -2,10 +2,13 @@
 // and the director's orders, so it can be played again up to any minute.
 import random
 import ./clock { Minute, day_ends }
-import ./course { Station, Street }
+import ./course { Mat, Station, Street, course_meters, finish_mat }
 import ./desk { Desk, Order }
-import ./field { Field }
+import ./field { Field, News, Signal, can_be_read }
+import ./ledger { Ledger, Track }
+import ./runner { Runner }
 import ./start_list
+import ./survey { passage, survey }
 import ./waves { minutes_to_clear }
 import ./weather { Morning }
 
@@ -33,7 +36,34 @@ pub type Race {
       @desk.now < @desk.schedule.gun(runner.wave) + minutes_to_clear
     }
   }
+  claim @desk.ledger.tracks.size == @field.runners.size
+  // All that the ledger holds is true.
+  claim every i, runner in @field.runners { is_true_of(@desk.ledger.tracks[i], runner) }
+  // It has each mat's read, and each pickup, by the end of the minute.
+  claim every i, runner in @field.runners { is_up_to_date(@desk.ledger.tracks[i], runner) }
+  // A marshal's report can be late, but it's never lost.
+  claim every i, runner in @field.runners {
+    track = @desk.ledger.tracks[i]
+    (runner.state != :finished
+        or track.reads[finish_mat] is not none
+        or @field.has_read_due(i, finish_mat, @desk.now + 19))
+      and (runner.state != :withdrawn or track.has_withdrawn or @field.has_withdrawal_to_report(i))
+  }
+  // No report is outstanding once the closing vehicle is in.
+  claim if @desk.closure.is_at_finish() { @field.signals.is_empty() }
   claim every method { @desk.can_follow(old @desk) and @plan == old @plan }
+
+spec fn is_true_of(track: Track, runner: Runner) -> Bool {
+  (not track.has_withdrawn or runner.state is :withdrawn | :picked_up) and every mat: Mat {
+    if track.reads[mat] is not none { can_be_read(runner, mat) }
+  }
+}
+
+spec fn is_up_to_date(track: Track, runner: Runner) -> Bool {
+  (runner.state != :picked_up or track.has_withdrawn) and every mat: Mat {
+    if runner.was_seen_by(mat) { track.reads[mat] is not none }
+  }
+}
 
 // Whatever the console believes, nobody is really on a street that's offered or open to traffic,
 // or has still to run it.
@@ -44,6 +74,38 @@ pub proof fn nobody_meets_traffic(race: Race, street: Street) {
   }
 
   claim every runner in race.field.runners { runner.state != :waiting }
+}
+
+// Once a mat has really seen a runner, they aren't missing there or earlier, in the list or on
+// their card.
+pub proof fn nobody_seen_is_missing(race: Race, runner: Int, seen_by: Mat) {
+  require 0 <= runner < race.field.runners.size and race.field.runners[runner].was_seen_by(seen_by)
+  claim every missing in survey(race.desk).missing {
+    missing.runner != runner or missing.mat > seen_by
+  }
+
+  claim every mat in 0..=seen_by { passage(race.desk, runner, mat) != :missing }
+}
+
+// Someone who is still out on the road is never written off as finished or withdrawn, and is
+// counted if any mat saw them.
+pub proof fn nobody_is_written_off(race: Race, runner: Int, seen_by: Mat) {
+  require 0 <= runner < race.field.runners.size
+    and race.field.runners[runner].state is :running | :resting
+
+  spec standing = race.desk.ledger.tracks[runner].standing()
+  claim standing is not :finished | :withdrawn
+  claim if race.field.runners[runner].was_seen_by(seen_by) { standing == :unaccounted }
+}
+
+// When the closing vehicle is in, the tally has every finisher and every withdrawal.
+pub proof fn the_last_tally_is_exact(race: Race) {
+  require race.desk.closure.vehicle_meters == course_meters
+
+  spec runners = race.field.runners
+  claim race.desk.ledger.tally().finishers == runners.count(runner => runner.state == :finished)
+  claim race.desk.ledger.tally().withdrawals
+    == runners.count(runner => runner.state is :withdrawn | :picked_up)
 }
 
 pub fn Race.new(plan: Plan, size: Size = start_list.field_size) -> Race {
@@ -104,18 +166,65 @@ fn Race.run_a_minute(edit self) {
     @field.restock(station, @desk.fleet.cups_arriving(station, @desk.now))
   }
 
-  @pass_on_news(minute)
-}
-
-fn Race.pass_on_news(edit self, minute: Minute) {
-  // Marshals hand in their last reports when the closing vehicle comes in.
-  due_by = if @desk.closure.is_at_finish() { Int.max_value() } else { minute }
-  for signal in @field.take_signals(due_by) {
-    match signal.news {
-      :read(mat, second) => @desk.hear_read(signal.runner, mat, second)
-      :withdrawal => @desk.hear_withdrawal(signal.runner)
+  // Each read that the ledger lacks is due now.
+  prove every i, runner in @field.runners {
+    every mat: Mat {
+      if runner.was_seen_by(mat) {
+        @desk.ledger.tracks[i].reads[mat] is not none or @field.has_read_due(i, mat, minute)
+      }
     }
   }
 
-  @desk.hear_tables(Station.all.filter(station => @field.table_at(station).is_turning_away))
+  pass_on_news(edit @field, edit @desk, minute)
+}
+
+fn pass_on_news(edit field: Field, edit desk: Desk, minute: Minute) {
+  proved require desk.ledger.tracks.size == field.runners.size
+  spec is_last_call = (old desk).closure.is_at_finish()
+  spec due = (old field).signals.filter(signal => is_last_call or signal.due <= minute)
+  claim has_entered(desk.ledger, due, (old desk).ledger)
+  claim field.signals
+    == (old field).signals.filter(signal => not is_last_call and signal.due > minute)
+  claim identical(field.runners, old field.runners) and identical(field.tables, old field.tables)
+  claim desk.can_follow(old desk) and desk.has_only_listened(old desk)
+
+  // Marshals hand in their last reports when the closing vehicle comes in.
+  due_by = if desk.closure.is_at_finish() { Int.max_value() } else { minute }
+  signals = field.take_signals(due_by)
+  for at, signal in signals {
+    invariant has_entered(desk.ledger, signals[..at], (old desk).ledger)
+    invariant desk.has_only_listened(old desk)
+
+    match signal.news {
+      :read(mat, second) => desk.hear_read(signal.runner, mat, second)
+      :withdrawal => desk.hear_withdrawal(signal.runner)
+    }
+  }
+
+  desk.hear_tables(Station.all.filter(station => field.table_at(station).is_turning_away))
+}
+
+// The ledger has all that it had before and all of these signals, and nothing else.
+spec fn has_entered(ledger: Ledger, signals: [Signal], before: Ledger) -> Bool {
+  ledger.can_follow(before)
+    and (every signal in signals {
+      0 <= signal.runner < ledger.tracks.size and match signal.news {
+        :read(mat, _) => ledger.tracks[signal.runner].reads[mat] is not none
+        :withdrawal => ledger.tracks[signal.runner].has_withdrawn
+      }
+    })
+    and every i, was in before.tracks {
+      (if ledger.tracks[i].has_withdrawn and not was.has_withdrawn {
+        tells(signals, i, :withdrawal)
+      })
+        and every mat: Mat {
+          if ledger.tracks[i].reads[mat] is some(second) and was.reads[mat] is none {
+            tells(signals, i, :read(mat, second))
+          }
+        }
+    }
+}
+
+spec fn tells(signals: [Signal], runner: Int, news: News) -> Bool {
+  any signal in signals { signal.runner == runner and signal.news == news }
 }

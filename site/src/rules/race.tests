@@ -1,3 +1,5 @@
+import ./closure { Gear }
+import ./course { mat_count, mat_meters }
 import ./fleet { van_load }
 
 const hot = Plan { morning: :hot, seed: 1 }
@@ -87,4 +89,62 @@ test "the tables are stocked for a mild morning, and not for a hot one" {
   race = replay(Plan { morning, seed: 1 }, [], day_ends)
   expect race.field.tables.count(water => water.turned_away() > 0)
     == (if morning == :hot { 8 } else { 0 })
+}
+
+// What an onlooker has noted of one runner: the minute in which they crossed each mat, and stopped.
+data Notes { crossed: List<Minute?>, stopped: Minute? = none }
+
+fn Notes.watch(edit self, runner: Runner, minute: Minute) {
+  if runner.state is :absent | :waiting { return }
+  if runner.state is :withdrawn | :picked_up and @stopped is none { @stopped = minute }
+  for mat in 0..mat_count {
+    if runner.meters >= mat_meters(mat) and @crossed[mat] is none { @crossed[mat] = minute }
+  }
+}
+
+// The minute of the read that the desk should have, if it has heard all that's due before `by`.
+fn Notes.read_heard(self, runner: Runner, mat: Mat, by: Minute) -> Minute? {
+  crossed = try @crossed[mat]
+  if not runner.unread_mats.has(mat) or (mat == 9 and crossed + 20 < by) { crossed } else { none }
+}
+
+fn Notes.is_withdrawal_heard(self, runner: Runner, by: Minute) -> Bool {
+  stopped = @stopped else return false
+  match runner.exit {
+    :tells_a_marshal(minutes_later) if runner.state == :withdrawn => stopped + minutes_later < by
+    else => true
+  }
+}
+
+// The proofs say that news arrives and is true. This also checks its time, and that none is early.
+test "minute by minute, the ledger has just what an onlooker would expect" {
+  set_time_limit(120s)
+  var race = Race(Plan { morning: :scorching, seed: 3 }, size: 1000)
+  expect race.give(:delay(:blue)) and race.give(:change_gear(each(Gear.slow, Gear.fast)))
+  var notes = List.filled(1000, Notes { crossed: List.filled(mat_count, none) })
+  while not race.is_over() {
+    minute = copy race.desk.now
+    race.run_until(minute + 1)
+    by = if race.desk.closure.is_at_finish() { 24 * 60 } else { minute + 1 }
+    for i, runner in race.field.runners {
+      notes[i].watch(runner, minute)
+      track = race.desk.ledger.tracks[i]
+      expect track.has_withdrawn == notes[i].is_withdrawal_heard(runner, by)
+      for mat in 0..mat_count {
+        expect track.reads[mat].map(second => second / 60) == notes[i].read_heard(runner, mat, by)
+      }
+    }
+  }
+
+  // Both kinds of late report came up.
+  expect race.field.runners.any(it => it.state == :withdrawn)
+  expect race.field.runners.any(it => it.state == :finished and it.unread_mats.has(9))
+}
+
+// The proofs take a mat's misses from `unread_mats`, so they'd allow any number of them.
+test "each mat misses about one runner in seventy" {
+  runners = Race(hot).field.runners
+  for mat in 0..mat_count {
+    expect 60 <= runners.count(it => it.unread_mats.has(mat)) <= 120
+  }
 }

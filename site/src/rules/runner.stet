@@ -1,7 +1,7 @@
 // One simulated runner. All their luck is drawn before the start, so two rehearsals with the same
 // field differ only by what the director did.
 import random
-import ./course { Mat, course_meters, mat_count }
+import ./course { Mat, course_meters, mat_count, mat_meters }
 import ./start_list { Entry }
 import ./waves { Wave, minutes_to_clear }
 import ./weather { cups_a_runner, heat_stress }
@@ -38,6 +38,8 @@ pub data Runner {
 }
 
 pub fn Runner.new(entry: Entry, edit rng: random.Rng) -> Runner {
+  claim result.state is :absent | :waiting and result.meters == 0
+
   var unread_mats = List<Mat>()
   for mat in 0..mat_count {
     if rng.chance(unread_share) { unread_mats.push(mat) }
@@ -65,6 +67,23 @@ fn draw_exit(edit rng: random.Rng) -> Exit {
 }
 
 pub fn Runner.is_on_the_road(self) -> Bool { @state is :running | :resting }
+
+pub spec fn Runner.has_crossed(self, mat: Mat) -> Bool {
+  @state is not :absent | :waiting and mat_meters(mat) <= @meters
+}
+
+pub spec fn Runner.was_seen_by(self, mat: Mat) -> Bool {
+  @has_crossed(mat) and not @unread_mats.has(mat)
+}
+
+// Nobody goes backward, or comes back once they've stopped, and only the vehicle picks them up.
+pub spec fn Runner.has_run_on_from(self, was: Runner) -> Bool {
+  identical(self, was)
+    or (was.state is :waiting | :running
+      and @state is not :absent | :waiting | :picked_up
+      and @meters >= was.meters
+      and @unread_mats == was.unread_mats)
+}
 
 fn Runner.progress(self) -> F64 { F64(@meters) / F64(course_meters) }
 
