@@ -2,8 +2,10 @@
 // the page is in views/.
 import widgets/dialog
 import ./rehearsal
+import ./rules/race { Race }
+import ./rules/radio { Radio }
 import ./views/briefing { Briefing }
-import ./views/crowd_chart { CrowdChart }
+import ./views/crowd_chart { CrowdChart, RealCrowd }
 import ./views/decisions { Decisions }
 import ./views/desk_tabs { DeskTabs }
 import ./views/help { hear_key }
@@ -11,6 +13,13 @@ import ./views/map { CourseMap }
 import ./views/review_screen { ReviewScreen }
 import ./views/tally { TallyStrip }
 import ./views/top_bar { TopBar }
+import ./views/water_status { status_of }
+
+// Only the review and the comparing switch look at the real runners, or at a table's real cups.
+claim never uses Race.truth except [ReviewScreen, RealCrowd]
+
+// What a table radios only goes into the word that's shown for it.
+claim never uses Radio.says_dry except [status_of]
 
 view Page() {
   <div class="app dark" on.keydown={hear_key(event)}>

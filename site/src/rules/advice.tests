@@ -1,5 +1,6 @@
 import ./outlook { outlooks }
 import ./race { Plan, Race }
+import ./survey { survey }
 import ./weather { Morning }
 
 // Takes all of the console's advice, and looks for more every minute.
@@ -18,7 +19,7 @@ fn turned_away(morning: Morning, green_holds: Int) -> Int {
   race.run_until(490)
   for _ in 0..green_holds { expect race.give(:delay(:green)) }
   follow_advice(edit race)
-  race.field.tables.sum(water => water.turned_away())
+  race.truth().tables.sum(water => water.turned_away())
 }
 
 test "the advice is enough for a warm morning" {
@@ -46,4 +47,15 @@ test "nothing is advised before the warning, or while every van is out" {
   }
 
   expect advise(race.desk, outlooks(race.desk)).is_empty()
+}
+
+test "no estimate or advice changes when tables radio that they're dry" {
+  var race = Race(Plan { morning: :hot, seed: 1 })
+  race.run_until(each(500, 560, 680))
+  var silent = copy race.desk, alarmed = copy race.desk
+  silent.hear_tables([])
+  alarmed.hear_tables(Station.all.list())
+
+  expect outlooks(silent) == outlooks(alarmed) and survey(silent) == survey(alarmed)
+  expect advise(silent, outlooks(silent)) == advise(alarmed, outlooks(alarmed))
 }

@@ -5,6 +5,7 @@ import ./closure { Closure, Gear }
 import ./course { Mat, Station, Street, course_meters }
 import ./fleet { Fleet, Trip, Van }
 import ./ledger { Ledger }
+import ./radio { Radio }
 import ./start_list { Entry }
 import ./waves { Schedule, Wave }
 import ./weather { Morning, warning_comes }
@@ -24,8 +25,7 @@ pub type Desk {
   pub readonly schedule: Schedule = Schedule(),
   pub readonly fleet: Fleet = Fleet(),
   pub readonly closure: Closure = Closure(),
-  // The tables that have radioed that they're turning runners away. No estimate uses this.
-  pub readonly radioed_dry: List<Station> = [],
+  pub readonly radio: Radio = Radio([]),
 }
   claim @entries.size == @ledger.tracks.size and @now >= console_opens
   // The closing vehicle never sets off ahead of a wave, and gives the last a ten-minute start.
@@ -133,6 +133,9 @@ pub fn Desk.pass_a_minute(edit self, morning: Morning) {
     closure: @closure,
   })
 
+  // The forecast doesn't give the morning away before the warning.
+  claim @forecast == (if @now < warning_comes { old @forecast } else { morning })
+
   // The vehicle sets off 10 minutes after the last gun. It goes as far as its gear says, and
   // reopens nothing.
   claim @closure.vehicle_meters
@@ -153,7 +156,7 @@ pub fn Desk.pass_a_minute(edit self, morning: Morning) {
 }
 
 pub spec fn Desk.has_only_listened(self, before: Desk) -> Bool {
-  identical(self, Desk { ..before, ledger: @ledger, radioed_dry: @radioed_dry })
+  identical(self, Desk { ..before, ledger: @ledger, radio: @radio })
 }
 
 pub fn Desk.hear_read(edit self, runner: Int, mat: Mat, second: Second) {
@@ -162,4 +165,4 @@ pub fn Desk.hear_read(edit self, runner: Int, mat: Mat, second: Second) {
 
 pub fn Desk.hear_withdrawal(edit self, runner: Int) { @ledger.record_withdrawal(runner) }
 
-pub fn Desk.hear_tables(edit self, take dry: List<Station>) { @radioed_dry = dry }
+pub fn Desk.hear_tables(edit self, take dry: List<Station>) { @radio = Radio(dry) }

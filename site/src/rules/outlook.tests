@@ -52,7 +52,7 @@ test "an hour ahead, the console knows to five minutes when a table will really 
   plan = Plan { morning: :hot, seed: each(1, 2) }
   whole_day = replay(plan, [], day_ends)
   station = each(Station.chapel, Station.brewery, Station.guildhall)
-  really = whole_day.field.table_at(station).shortages[0].from
+  really = whole_day.truth().table_at(station).shortages[0].from
 
   expected = outlooks(replay(plan, [], really - 60).desk)[Int(station)].dry_at else 0
   expect (expected - really).abs() <= 5

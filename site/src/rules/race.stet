@@ -20,7 +20,7 @@ pub data Given { minute: Minute, order: Order }
 pub type Race {
   pub readonly plan: Plan,
   pub readonly desk: Desk,
-  pub readonly field: Field,
+  field: Field,
   pub readonly orders: List<Given> = [],
   // Where the closing vehicle was at each minute since the console opened.
   pub readonly vehicle_trail: List<Int> = [0],
@@ -131,6 +131,9 @@ pub fn replay(
   race.run_until(until)
   race
 }
+
+// Other modules can only see the real runners by this, so that app.stet can say which do.
+pub fn Race.truth(self) -> read Field { @field }
 
 pub fn Race.is_over(self) -> Bool {
   @desk.now >= day_ends or Street.all.all(street => @desk.closure.is_open(street))

@@ -148,3 +148,18 @@ test "each mat misses about one runner in seventy" {
     expect 60 <= runners.count(it => it.unread_mats.has(mat)) <= 120
   }
 }
+
+test "a table radios that it's dry from the first runner turned away until a van comes" {
+  var race = replay(hot, [], 9 * 60)
+  while race.field.table_at(:chapel).turned_away() == 0 {
+    expect not race.desk.radio.says_dry(:chapel)
+    race.run_until(race.desk.now + 1)
+  }
+
+  expect race.desk.radio.says_dry(:chapel) and not race.desk.radio.says_dry(:tannery)
+  expect race.give(:send_van(:chapel))
+  race.run_until(race.desk.now + 31)
+  expect race.desk.radio.says_dry(:chapel)
+  race.run_until(race.desk.now + 1)
+  expect not race.desk.radio.says_dry(:chapel)
+}

@@ -6,11 +6,13 @@ import ./waves { Wave }
 
 // The runners who found at least one table dry.
 pub fn thirsty_runners(race: Race) -> Int {
-  race.field.runners.count(runner => runner.dry_tables > 0)
+  race.truth().runners.count(runner => runner.dry_tables > 0)
 }
 
 // A runner counts again at each dry table.
-pub fn times_turned_away(race: Race) -> Int { race.field.tables.sum(water => water.turned_away()) }
+pub fn times_turned_away(race: Race) -> Int {
+  race.truth().tables.sum(water => water.turned_away())
+}
 
 // The same morning with the same runners, if the director gives no orders at all.
 pub data Baseline { turned_away: Int, finishers: Int }
@@ -88,13 +90,13 @@ pub fn headline(thirsty: Int, late_streets: Int) -> Text {
 
 // A vehicle that races round empties the course, which would otherwise pass for a perfect day.
 pub fn was_swept_hard(race: Race) -> Bool {
-  race.field.picked_up() * 20 > race.desk.ledger.tally().starters
+  race.truth().picked_up() * 20 > race.desk.ledger.tally().starters
 }
 
 // Someone whom no mat ever read isn't a starter, and so isn't among those unaccounted for.
 pub fn slipped_away(race: Race) -> Int {
   var count = 0
-  for i, runner in race.field.runners {
+  for i, runner in race.truth().runners {
     if runner.state == :went_home and race.desk.ledger.tracks[i].has_started() { count += 1 }
   }
 

@@ -26,7 +26,7 @@ test "a wave's band starts at its gun, and ends at the last mat that it reached"
 
 test "a runner who finds several tables dry counts once" {
   race = replay(hot, [], day_ends)
-  refusals = race.field.tables.map(water => water.turned_away())
+  refusals = race.truth().tables.map(water => water.turned_away())
   expect (refusals.max() else 0) <= thirsty_runners(race) < refusals.sum()
 }
 

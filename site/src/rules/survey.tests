@@ -58,9 +58,9 @@ test "reads at any times, in any order, leave a runner on the course or missing"
 
 test "nine runners in ten are placed within 250 meters of where they really are" {
   race = replay(Plan { morning: each(Morning.mild, Morning.hot), seed: 1 }, [], each(540, 660, 780))
-  running = race.field.runners.count(runner => runner.state == :running)
+  running = race.truth().runners.count(runner => runner.state == :running)
   near = survey(race.desk).placed.count(placed => {
-    runner = race.field.runners[placed.runner]
+    runner = race.truth().runners[placed.runner]
     runner.state == :running and (runner.meters - placed.meters).abs() <= 250
   })
 

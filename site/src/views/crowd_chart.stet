@@ -16,11 +16,8 @@ fn crowd_through(wave: Wave) -> List<Int> {
 }
 
 fn real_crowd() -> List<Int> {
-  running = rehearsal.race.field.runners.filter_map(it => if it.state == :running {
-    some(it.meters)
-  } else {
-    none
-  })
+  running = rehearsal.race.truth().runners
+    .filter_map(it => if it.state == :running { some(it.meters) } else { none })
 
   crowd_by_stretch(running, stretch_meters)
 }
@@ -38,6 +35,10 @@ fn scale_for(peak: Int) -> Int {
 }
 
 fn percent_along(meters: Int) -> F64 { (F64(meters) * 100.0 / F64(course_meters)).round_to(2) }
+
+pub view RealCrowd() {
+  <path class="truth" d={skyline(real_crowd())}/>
+}
 
 pub view CrowdChart() {
   live crowd = crowd_through(:gold)
@@ -70,7 +71,7 @@ pub view CrowdChart() {
         for wave in Wave.all.reversed() {
           <path class="layer wave-{wave.name}" d={skyline(crowd_through(wave))}/>
         }
-        if @shows_truth { <path class="truth" d={skyline(real_crowd())}/> }
+        if @shows_truth { <RealCrowd/> }
       </svg>
       <span class="scale">{@top.with_commas()}</span>
       for station in Station.all {

@@ -25,7 +25,7 @@ test "the review tells what really happened" {
   real = race_at(13 * 60, orders: [
     Given { minute: 470, order: :send_van(:ropery) },
     Given { minute: 660, order: :change_gear(:fast) },
-  ]).field
+  ]).truth()
   thirsty = real.runners.count(runner => runner.dry_tables > 0).with_commas()
   refusals = real.runners.sum(runner => runner.dry_tables).with_commas()
   figures = [
@@ -38,7 +38,7 @@ test "the review tells what really happened" {
   expect tab.texts(css(".figure")) == [refusals, "4 of 9", figures[0], figures[1], figures[2]]
   expect text_of(tab, ".caveat")
     == "The closing vehicle took {real.picked_up().with_commas()} runners off the course."
-  untended = race_at(17 * 60).field.runners
+  untended = race_at(17 * 60).truth().runners
   expect tab.texts(css(".aside")) == [
     "{untended.sum(runner => runner.dry_tables).with_commas()} if you'd given no orders",
     "9 reopened by 13:00",

@@ -10,7 +10,7 @@ data WaterRow { name: Text, loads: Int, cups_left: Int, spells: Text, turned_awa
 WaterRow is fields.Fields
 
 fn water_row(race: Race, station: Station) -> WaterRow {
-  water = race.field.table_at(station)
+  water = race.truth().table_at(station)
   WaterRow {
     name: station.label,
     loads: race.desk.fleet.trips_to(station).size,

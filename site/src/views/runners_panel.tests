@@ -6,7 +6,7 @@ with test_tabs
 fn splits(tab: BrowserTab) -> List<Text> { tab.texts(css("article dd")) }
 
 test "a runner whom a mat missed is listed there, until the next mat sees them" {
-  runners = race_at(470).field.runners
+  runners = race_at(470).truth().runners
   bib = 1
     + (runners.find_where(it => it.state == :waiting and it.unread_mats == [1])
       else panic("nobody is missed"))

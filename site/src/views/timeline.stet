@@ -89,7 +89,7 @@ view TableLine(race: Race, station: Station) {
   <text class="table-name" x={left - 8.0} y={@y}>
     "{station.label} · {station.meters / 1000} km"
   </text>
-  for shortage in race.field.table_at(station).shortages key shortage.from {
+  for shortage in race.truth().table_at(station).shortages key shortage.from {
     <path class="shortage" d="M{x_of(race, shortage.from)} {@y}H{x_of(race, shortage.until)}"/>
   }
   for i, trip in race.desk.fleet.trips_to(station) key i {

@@ -43,7 +43,7 @@ test "a table that's left alone drains as the real one does, reports dry, and is
   tab = open_console()
   run_to(tab, "09:00")
   cups = tab.texts(css(".cups"))[0].replace(",", "").to_int() else 0
-  expect (cups - race_at(9 * 60).field.table_at(:ropery).cups).abs() < 100
+  expect (cups - race_at(9 * 60).truth().table_at(:ropery).cups).abs() < 100
   expect tab.attribute(css(".at-ropery .ring"), "stroke-dasharray") == "{cups / 70} 100"
 
   run_to(tab, "09:20")

@@ -8,7 +8,7 @@ pub type Status = lasting | running_out(Minute) | probably_dry | dry | packed_up
 
 pub fn status_of(desk: Desk, outlook: Outlook) -> Status {
   if desk.is_packed_up(outlook.station) { return :packed_up }
-  if desk.radioed_dry.has(outlook.station) { return :dry }
+  if desk.radio.says_dry(outlook.station) { return :dry }
   dry_at = outlook.dry_at else return :lasting
   if outlook.cups_left == 0 { :probably_dry } else { :running_out(dry_at) }
 }
