@@ -21,6 +21,9 @@ pub fn advise(desk: Desk, outlooks: [Outlook]) -> List<Advice> {
     result.has(:reopen(street)) == desk.closure.offered().has(street)
   }
 
+  // Nothing is advised that the desk would refuse.
+  claim every it in result { desk.allows(it.order()) }
+
   var advice = List<Advice>()
   if neediest_table(desk, outlooks) is some((station, dry_at)) {
     advice.push(:send_van(station, dry_at))

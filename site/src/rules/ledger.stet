@@ -44,6 +44,10 @@ pub fn Track.has_started(self) -> Bool {
 
 // A read at the finish outweighs a report of a withdrawal.
 pub fn Track.standing(self) -> Standing {
+  claim (result == :finished) == (@reads[finish_mat] is not none)
+  claim (result == :withdrawn) == (@has_withdrawn and @reads[finish_mat] is none)
+  claim (result == :not_started) == (not @has_withdrawn and every read in @reads { read is none })
+
   if @was_read_at(finish_mat) { return :finished }
   if @has_withdrawn { return :withdrawn }
   if @last_seen() is none { :not_started } else { :unaccounted }

@@ -27,6 +27,15 @@ pub fn locate(desk: Desk, runner: Int) -> Whereabouts {
     :missing(missing) => missing.runner == runner
       and desk.ledger.tracks[runner].standing() == :unaccounted
       and is_unseen_from(desk.ledger.tracks[runner], missing.mat)
+      and missing.last_seen.mat == missing.mat - 1
+      and desk.ledger.tracks[runner].reads[missing.mat - 1] == some(missing.last_seen.second)
+  }
+
+  // Nobody is drawn behind a mat that has read them, or on a street that the vehicle has cleared.
+  claim if result is :placed(placed) {
+    desk.closure.vehicle_meters <= placed.meters <= course_meters and every mat: Mat {
+      if desk.ledger.tracks[runner].reads[mat] is not none { mat_meters(mat) <= placed.meters }
+    }
   }
 
   track = desk.ledger.tracks[runner]
@@ -60,6 +69,17 @@ pub fn survey(desk: Desk) -> Survey {
   // Nobody is lost between the two lists.
   claim result.placed.size + result.missing.size == desk.ledger.tally().unaccounted
 
+  // Both lists say just what each runner's card does, so nobody is in both, or in one twice.
+  spec cards = range_list(0, desk.ledger.tracks.size).map(runner => locate(desk, runner))
+  claim identical(result.placed, cards.filter_map(card => if card is :placed(it) {
+    some(it)
+  } else {
+    none
+  }))
+
+  claim result.missing
+    == cards.filter_map(card => if card is :missing(it) { some(it) } else { none })
+
   var found = Survey {}
   for runner in 0..desk.ledger.tracks.size {
     invariant every missing in found.missing {
@@ -83,6 +103,12 @@ pub type Passage = read(Second) | passed_unread | missing | expected(Minute) | u
 pub fn passage(desk: Desk, runner: Int, mat: Mat) -> Passage {
   require 0 <= runner < desk.ledger.tracks.size
   claim if result == :missing { is_unseen_from(desk.ledger.tracks[runner], mat) }
+  claim (result == :missing) == (locate(desk, runner) is :missing(missing) and missing.mat == mat)
+  claim match desk.ledger.tracks[runner].reads[mat] {
+    some(second) => result == :read(second)
+    none => result is not :read(_)
+      and (result == :passed_unread) == not is_unseen_from(desk.ledger.tracks[runner], mat)
+  }
 
   track = desk.ledger.tracks[runner]
   if track.reads[mat] is some(second) { return :read(second) }
