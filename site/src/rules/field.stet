@@ -21,6 +21,13 @@ pub type Field {
   pub readonly tables: List<WaterTable>,
   pub readonly signals: List<Signal> = [],
 }
+  claim @tables.size == Station.all.size
+  // Only a van adds to a table's supply.
+  claim every method except [restock] {
+    every station: Station {
+      @table_at(station).supplied == (old self).table_at(station).supplied
+    }
+  }
   // A runner's place agrees with their state.
   claim every runner in @runners {
     0 <= runner.meters <= course_meters

@@ -32,6 +32,13 @@ pub type Fleet { pub readonly trips: List<Trip> = [] }
     }
   }
 
+// A van never sets off before it has had time to drive out and back.
+pub proof fn vans_come_back_first(fleet: Fleet, earlier: Int, later: Int) {
+  require 0 <= earlier < later < fleet.trips.size
+    and fleet.trips[earlier].van == fleet.trips[later].van
+  claim fleet.trips[later].left > fleet.trips[earlier].left + 2 * fleet.trips[earlier].station.drive
+}
+
 pub fn Fleet.new() -> Fleet { Fleet {} }
 
 pub fn Fleet.loads_left(self) -> Int { depot_loads - @trips.size }
@@ -42,6 +49,11 @@ pub fn Fleet.trip_of(self, van: Van, now: Minute) -> Trip? {
 
 // The van that would take the next load. It's none if they're all out, or the depot is empty.
 pub fn Fleet.ready_van(self, now: Minute) -> Van? {
+  claim (result is none)
+    == (@trips.size == depot_loads or every van in 0..van_count {
+      any trip in @trips { trip.van == van and now < trip.ends() }
+    })
+
   if @loads_left() == 0 { return none }
   for van in 0..van_count {
     if @trip_of(van, now) is none { return van }
@@ -71,6 +83,13 @@ pub fn Fleet.trips_to(self, station: Station) -> List<Trip> {
   @trips.filter(trip => trip.station == station)
 }
 
+pub spec fn Fleet.loads_delivered(self, station: Station, by: Minute) -> Int {
+  @trips.count(trip => trip.station == station and trip.left + station.drive <= by)
+}
+
 pub fn Fleet.cups_arriving(self, station: Station, minute: Minute) -> Int {
+  claim result
+    == van_load * (@loads_delivered(station, minute) - @loads_delivered(station, minute - 1))
+
   van_load * @trips.count(trip => trip.station == station and trip.arrives() == minute)
 }

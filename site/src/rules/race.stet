@@ -5,6 +5,7 @@ import ./clock { Minute, day_ends }
 import ./course { Mat, Station, Street, course_meters, finish_mat }
 import ./desk { Desk, Order }
 import ./field { Field, News, Signal, can_be_read }
+import ./fleet { Fleet, van_load }
 import ./ledger { Ledger, Track }
 import ./runner { Runner }
 import ./start_list
@@ -51,6 +52,12 @@ pub type Race {
   }
   // No report is outstanding once the closing vehicle is in.
   claim if @desk.closure.is_at_finish() { @field.signals.is_empty() }
+  // A table has been supplied with its opening stock and the loads that have reached it, and no
+  // more.
+  claim every station: Station {
+    @field.table_at(station).supplied
+      == station.opening_cups + van_load * @desk.fleet.loads_delivered(station, @desk.now)
+  }
   claim every method { @desk.can_follow(old @desk) and @plan == old @plan }
 
 spec fn is_true_of(track: Track, runner: Runner) -> Bool {
@@ -165,9 +172,7 @@ fn Race.run_a_minute(edit self) {
   @desk.pass_a_minute(@plan.morning)
   @field.sweep(@desk.closure.vehicle_meters, minute)
   @vehicle_trail.push(@desk.closure.vehicle_meters)
-  for station in Station.all {
-    @field.restock(station, @desk.fleet.cups_arriving(station, @desk.now))
-  }
+  unload_vans(edit @field, @desk.fleet, @desk.now)
 
   // Each read that the ledger lacks is due now.
   prove every i, runner in @field.runners {
@@ -179,6 +184,17 @@ fn Race.run_a_minute(edit self) {
   }
 
   pass_on_news(edit @field, edit @desk, minute)
+}
+
+fn unload_vans(edit field: Field, fleet: Fleet, now: Minute) {
+  claim identical(field.runners, old field.runners) and field.signals == old field.signals
+  claim every station: Station {
+    field.table_at(station).supplied
+      == (old field).table_at(station).supplied
+        + van_load * (fleet.loads_delivered(station, now) - fleet.loads_delivered(station, now - 1))
+  }
+
+  for station in Station.all { field.restock(station, fleet.cups_arriving(station, now)) }
 }
 
 fn pass_on_news(edit field: Field, edit desk: Desk, minute: Minute) {

@@ -1,6 +1,5 @@
 import ./closure { Gear }
 import ./course { mat_count, mat_meters }
-import ./fleet { van_load }
 
 const hot = Plan { morning: :hot, seed: 1 }
 

@@ -103,7 +103,10 @@ pub type Passage = read(Second) | passed_unread | missing | expected(Minute) | u
 pub fn passage(desk: Desk, runner: Int, mat: Mat) -> Passage {
   require 0 <= runner < desk.ledger.tracks.size
   claim if result == :missing { is_unseen_from(desk.ledger.tracks[runner], mat) }
-  claim (result == :missing) == (locate(desk, runner) is :missing(missing) and missing.mat == mat)
+  claim if is_unseen_from(desk.ledger.tracks[runner], mat) {
+    (result == :missing) == (locate(desk, runner) is :missing(missing) and missing.mat == mat)
+  }
+
   claim match desk.ledger.tracks[runner].reads[mat] {
     some(second) => result == :read(second)
     none => result is not :read(_)

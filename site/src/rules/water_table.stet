@@ -23,6 +23,8 @@ pub fn WaterTable.new(cups: Int) -> WaterTable {
 }
 
 pub fn WaterTable.restock(edit self, cups: Int) {
+  claim @supplied == old @supplied + max(cups, 0) and @poured == old @poured
+
   if cups <= 0 { return }
   @cups += cups
   @supplied += cups
@@ -34,6 +36,8 @@ pub fn WaterTable.serve(edit self, wanted: Int, now: Minute) -> Bool {
   require wanted >= 1
   claim result == (old @cups > 0)
   claim @cups == max(old @cups - wanted, 0) and @supplied == old @supplied
+  claim @shortages.sum(it => it.runners)
+    == (old @shortages).sum(it => it.runners) + (if result { 0 } else { 1 })
 
   if @cups == 0 {
     @turn_away(now)

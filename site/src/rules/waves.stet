@@ -18,9 +18,9 @@ pub const minutes_to_clear = 4
 pub type Schedule { guns: List<Minute> }
   claim @guns.size == 4
   // No wave goes early, or more than an hour late.
-  claim every wave: Wave { 0 <= @guns[Int(wave)] - wave.planned <= longest_delay }
+  claim every wave: Wave { 0 <= @guns[Int(wave)] - wave.planned <= 60 }
   // Waves keep their order, and never bunch up.
-  claim every i in 1..4 { @guns[i] - @guns[i - 1] >= least_gap }
+  claim every i in 1..4 { @guns[i] - @guns[i - 1] >= 15 }
 
 pub fn Schedule.new() -> Schedule { Schedule { guns: Wave.all.map(wave => wave.planned) } }
 
@@ -34,11 +34,18 @@ pub fn Schedule.has_gone(self, wave: Wave, now: Minute) -> Bool { now >= @gun(wa
 pub fn Schedule.vehicle_leaves(self) -> Minute { @gun(:gold) + 10 }
 
 pub fn Schedule.can_delay(self, wave: Wave, now: Minute) -> Bool {
+  claim result == (now < @guns[Int(wave)] and @guns[3] + 5 <= Wave.gold.planned + 60)
+
   not @has_gone(wave, now) and @delay_of(:gold) + delay_step <= longest_delay
 }
 
 // A wave can only give back time that it was itself held for.
 pub fn Schedule.can_bring_forward(self, wave: Wave, now: Minute) -> Bool {
+  claim result
+    == (@guns[Int(wave)] - 5 > now
+      and @guns[Int(wave)] - 5 >= wave.planned
+      and (wave == :red or @guns[Int(wave)] - 5 >= @guns[Int(wave) - 1] + 15))
+
   earliest = if wave == :red { wave.planned } else { @guns[Int(wave) - 1] + least_gap }
   sooner = @gun(wave) - delay_step
   sooner >= earliest and sooner > now
