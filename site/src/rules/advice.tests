@@ -1,3 +1,4 @@
+import ./helpers { desk_of }
 import ./outlook { outlooks }
 import ./race { Plan, Race }
 import ./survey { survey }
@@ -58,4 +59,27 @@ test "no estimate or advice changes when tables radio that they're dry" {
 
   expect outlooks(silent) == outlooks(alarmed) and survey(silent) == survey(alarmed)
   expect advise(silent, outlooks(silent)) == advise(alarmed, outlooks(alarmed))
+}
+
+fn short_at(station: Station, dry_at: Minute, cups: Int = 500) -> Outlook {
+  Outlook {
+    station,
+    cups_left: 0,
+    runners_to_come: cups,
+    dry_at,
+    cups_short: cups,
+    cups_savable: cups,
+    stock: [],
+  }
+}
+
+test "a van is advised for the table that it has to leave soonest for, if it saves 25 cups" {
+  // The Guildhall is 10 minutes from the depot, and the Observatory is 32.
+  guildhall = short_at(:guildhall, 600)
+  expect advise(desk_of(0), [guildhall, short_at(:observatory, 621)])
+    == [:send_van(:observatory, 621)]
+  expect advise(desk_of(0), [short_at(:observatory, 623), guildhall])
+    == [:send_van(:guildhall, 600)]
+  expect advise(desk_of(0), [short_at(:chapel, 600, cups: 24)]).is_empty()
+  expect advise(desk_of(0), [short_at(:chapel, 600, cups: 25)]).size == 1
 }

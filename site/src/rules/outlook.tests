@@ -65,3 +65,37 @@ test "runners who are due at a table this minute are still to come" {
   wait_until(edit desk, 551)
   expect outlooks(desk)[2].runners_to_come == 0 and outlooks(desk)[2].cups_left == 0
 }
+
+test "runners who withdraw have still drunk at the tables that they passed" {
+  var desk = stampede(480, 490)
+  for runner in 0..8000 { desk.hear_withdrawal(runner) }
+  wait_until(edit desk, 520)
+  expect outlooks(desk)[..2].map(outlook => outlook.cups_left) == [0, 7500]
+}
+
+test "a runner whom the start mat missed is timed from their wave's real gun" {
+  var desk = desk_of(100)
+  for _ in 0..4 { expect desk.obey(:delay(:red)) }
+  for runner in 0..100 { desk.hear_read(runner, 1, 520 * 60) }
+  wait_until(edit desk, 521)
+
+  // They left at 08:20, and were at 4 km at 08:36. The forecast is for 16 degrees, or 1.1 cups.
+  expect outlooks(desk)[0].stock[46..48] == [7000, 6890]
+}
+
+test "entrants are expected until their wave has cleared the start without them" {
+  var desk = desk_of(100)
+  wait_until(edit desk, 483)
+  expect outlooks(desk)[0].runners_to_come == 100
+  wait_until(edit desk, 484)
+  expect outlooks(desk)[0].runners_to_come == 0
+}
+
+test "no water is planned for runners whom the closing vehicle will have picked up" {
+  // At 10 minutes a kilometer they reach the Tannery after 10:20. On Fast, it's there at 09:51.
+  var desk = stampede(480, 530)
+  wait_until(edit desk, 531)
+  expect outlooks(desk)[2].runners_to_come == 8000
+  expect desk.obey(:change_gear(:fast))
+  expect outlooks(desk)[2].runners_to_come == 0 and outlooks(desk)[2].dry_at is none
+}

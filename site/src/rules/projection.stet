@@ -1,5 +1,5 @@
 // The console's guess at how a runner will go on from where they were last read.
-import ./course { mat_meters }
+import ./course { Mat, mat_meters }
 import ./desk { Desk }
 import ./ledger { Sighting }
 import ./waves { minutes_to_clear }
@@ -47,6 +47,28 @@ pub fn from_sighting(desk: Desk, runner: Int, seen: Sighting) -> Projection {
   }
 
   Projection { meters: F64(mat_meters(seen.mat)), minute: F64(seen.second) / 60.0, pace, fade }
+}
+
+// Once two mats have read a runner, one after the other, their entry form makes no difference.
+pub proof fn two_reads_replace_the_entry_form(
+  a: Desk,
+  b: Desk,
+  runner: Int,
+  seen: Sighting,
+  earlier: Mat,
+) {
+  require identical(a.ledger, b.ledger) and a.forecast == b.forecast
+  require 0 <= runner < a.entries.size
+    and earlier < seen.mat
+    and a.ledger.tracks[runner].reads[earlier] is not none
+  require every mat in 0..seen.mat {
+    if a.ledger.tracks[runner].reads[mat] is some(second) { second < seen.second }
+  }
+
+  claim if from_sighting(a, runner, seen) returns first
+      and from_sighting(b, runner, seen) returns second {
+    identical(first, second)
+  }
 }
 
 // A rule of thumb: pace lengthens by 0.2% a kilometer, and by more if the next hour will be hot.

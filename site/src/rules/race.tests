@@ -23,6 +23,12 @@ test "a race that's played again from its orders comes out the same" (
   expect replay(race.plan, race.orders, race.desk.now, size: 60) == race
 }
 
+test "a race that's played part of the way leaves out later orders" {
+  orders = [500, 501].map(minute => Given { minute, order: :send_van(:chapel) })
+  race = replay(hot, orders, 500, size: 60)
+  expect race.desk.now == 500 and race.orders == orders[..1]
+}
+
 test "in the end the ledger agrees with what really happened" (
   morning: Morning,
   turns: List<Turn>,

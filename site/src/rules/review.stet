@@ -95,6 +95,11 @@ pub fn was_swept_hard(race: Race) -> Bool {
 
 // Someone whom no mat ever read isn't a starter, and so isn't among those unaccounted for.
 pub fn slipped_away(race: Race) -> Int {
+  // Once the closing vehicle is in, they explain everyone who's unaccounted for.
+  spec unaccounted = race.desk.ledger.tally().unaccounted
+  claim result <= unaccounted
+  claim if race.desk.closure.is_at_finish() { result == unaccounted }
+
   var count = 0
   for i, runner in race.truth().runners {
     if runner.state == :went_home and race.desk.ledger.tracks[i].has_started() { count += 1 }

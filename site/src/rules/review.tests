@@ -42,3 +42,24 @@ test "the review remarks on a vehicle that swept up the field" {
     replay(plan, [Given { minute: 500, order: :change_gear(:fast) }], day_ends, size: 200)
   )
 }
+
+test "the remark comes when the vehicle has taken more than a twentieth of the starters" {
+  var race = Race(hot, size: 200)
+  expect race.give(:change_gear(:fast))
+  while not was_swept_hard(race) {
+    expect race.truth().picked_up() <= 9 and not race.is_over()
+    race.run_until(race.desk.now + 1)
+  }
+
+  expect 180 <= race.desk.ledger.tally().starters < 200 and race.truth().picked_up() >= 10
+}
+
+test "a wave's band leaves out just the first and last twentieth" {
+  race = replay(hot, [], day_ends)
+  band = crossings(race, :red)[finish_mat]
+  minutes =
+    race.desk.ledger.tracks[..1500].filter_map(it => it.reads[finish_mat]).map(it => it / 60)
+  twentieth = minutes.size / 20
+  expect minutes.count(it => it < band.first) <= twentieth < minutes.count(it => it <= band.first)
+  expect minutes.count(it => it > band.last) <= twentieth < minutes.count(it => it >= band.last)
+}

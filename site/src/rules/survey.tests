@@ -31,6 +31,26 @@ test "a runner is missing at a mat until a later one reads them" {
   expect passage(desk, 0, 1) == :passed_unread
 }
 
+test "at any mat and any pace, a runner is given 3 minutes and a fifth of the leg" {
+  mat: Mat = each(2..=finish_mat)
+  seconds_a_km = each(200, 600)
+  var desk = desk_of(1)
+  for passed in 0..mat {
+    desk.hear_read(0, passed, 480 * 60 + passed * 5 * seconds_a_km)
+  }
+
+  seen = Sighting { mat: mat - 1, second: 480 * 60 + (mat - 1) * 5 * seconds_a_km }
+  leg = from_sighting(desk, 0, seen).reaches(mat_meters(mat)) - F64(seen.second) / 60.0
+  at_same_pace = F64((mat_meters(mat) - mat_meters(mat - 1)) * seconds_a_km) / 60_000.0
+  expect at_same_pace < leg < at_same_pace * 1.02
+
+  last_chance = (F64(seen.second) / 60.0 + leg * 1.2 + 3.0).floor().to_int_clamped()
+  wait_until(edit desk, last_chance)
+  expect survey(desk).missing.is_empty()
+  wait_until(edit desk, last_chance + 1)
+  expect survey(desk).missing.map(missing => missing.mat) == [mat]
+}
+
 test "a runner who withdrew, finished or never came isn't missing" {
   var desk = desk_of(3)
   desk.hear_read(0, 0, 480 * 60)

@@ -9,6 +9,7 @@ test "holding the waves makes streets late, and a faster vehicle makes up for it
   expect minutes_late(desk, :harbor) == 2 and late_streets(desk) == 9
   expect desk.obey(:change_gear(:brisk)) and late_streets(desk) == 0
   expect desk.obey(:change_gear(:hold)) and minutes_late(desk, :harbor) is none
+  expect late_streets(desk) == 9
 }
 
 test "a street that's offered grows later until it's reopened" {
