@@ -36,6 +36,8 @@ test "the tally balances, and agrees with the real runners" {
   set_time_limit(120s)
   tab = open_console()
   expect text_of(tab, ".tally .count") == "0 | 0 | 0 | 0"
+  expect text_of(tab, ".tally dt")
+    == "Starters | Finishers | Known withdrawals | Not yet accounted for"
   run_to(tab, "11:00")
   expect text_of(tab, ".weather strong, .weather small") == "30 °C | forecast high 31 °C"
   [starters, finishers, withdrawals, unaccounted] =
@@ -72,6 +74,21 @@ test "the chart shows the estimated crowd, and the real one on request" {
   runners = race_at(8 * 60 + 40).truth().runners
   expect bars(attribute_of(tab, ".truth", "d"))[8]
     == runners.count(runner => runner.state == :running and 4000 <= runner.meters < 4500)
+  tab.click("Compare with the real runners")
+  expect tab.count(css(".truth")) == 0
+}
+
+test "once the clock has moved, the morning can't be changed, and isn't given away until 08:10" {
+  tab = open_console()
+  expect tab.is_visible("Scorching")
+  run_to(tab, "07:51")
+  expect not tab.is_visible("Scorching")
+  run_to(tab, "08:09")
+  expect text_of(tab, ".weather small") == "forecast high 20 °C"
+    and tab.count(css(".heat-warning")) == 0
+  run_to(tab, "08:10")
+  expect text_of(tab, ".weather small") == "forecast high 31 °C"
+    and tab.count(css(".heat-warning")) == 1
 }
 
 test "every panel fits a phone" {

@@ -11,6 +11,14 @@ pub fn open_console() -> BrowserTab {
   tab
 }
 
+// Opens the first hot morning at this minute, as if it had been saved with no orders given.
+pub fn open_at(minute: Int) -> BrowserTab {
+  tab = open_console()
+  tab.store(:local, "rehearsal", "\{\"minute\": {minute}\}")
+  tab.reload()
+  tab
+}
+
 pub fn text_of(tab: BrowserTab, selector: Str) -> Text { tab.texts(css(selector)).join(" | ") }
 
 pub fn clock(tab: BrowserTab) -> Text { text_of(tab, ".clock") }

@@ -94,3 +94,12 @@ test "after starting over, advice that was passed over stops the clock again" {
   wait(10s)
   expect clock(tab) == "09:27"
 }
+
+test "a clock that's waiting goes on when the console is left to decide" {
+  set_time_limit(120s)
+  tab = begin("Mild")
+  wait(10s)
+  expect tab.is_visible("The clock is waiting for you")
+  tab.type("When there's a decision", "Decide for me")
+  expect tab.count(css(".curb.open")) == 1 and tab.is_visible("Pause")
+}

@@ -1,5 +1,6 @@
 import test_tabs { BrowserTab, css }
-import ../helpers { open_console, race_at, run_to, text_of }
+import ../helpers { open_at, open_console, race_at, run_to, text_of }
+import ../rules/runner { Runner, State }
 
 with test_tabs
 
@@ -37,4 +38,69 @@ test "a bib that nobody has is explained" {
   expect text_of(tab, ".standing") == "Not seen at any mat"
   tab.type("Follow a bib", each("6001", "0", "Ada"))
   expect tab.is_visible("Nobody has that bib. They run from 1 to 6000.") and splits(tab).is_empty()
+}
+
+const mat_names = [
+  "Start", "5 km", "10 km", "15 km", "20 km", "25 km", "30 km", "35 km", "40 km", "Finish",
+]
+
+// The proofs stop at the survey. This holds what's drawn against where the runners really are.
+test "late in the race, each runner in the list is missing at the mat after the last that saw them" {
+  set_time_limit(120s)
+  runners = race_at(12 * 60).truth().runners
+  tab = open_at(12 * 60)
+  tab.click("Runners")
+  rows = missing_rows(tab)
+  expect text_of(tab, ".tally .missing") == "{rows.size} missing"
+
+  var mats_tried = Set<Int>()
+  for (bib, listed_at) in rows {
+    runner = runners[bib - 1]
+    mat = 1 + (last_mat_to_see(runner) else panic("no mat saw bib {bib}"))
+    expect listed_at == mat_names[mat]
+    if mats_tried.has(mat) { continue }
+    mats_tried.add(mat)
+    tab.type("Follow a bib", "{bib}")
+    expect text_of(tab, ".standing").starts_with("Missing at {mat_names[mat]}, ")
+    expect text_of(tab, "article div:has(.missing) dt") == mat_names[mat]
+  }
+
+  expect mats_tried.size >= 6 and mats_tried.has(9)
+}
+
+// Each row's bib and mat, from all of the list's pages.
+fn missing_rows(tab: BrowserTab) -> List<(Int, Text)> {
+  var rows = List<(Int, Text)>()
+  loop {
+    for cells in tab.texts(css(".missing-list td")).chunks(4) {
+      rows.push((cells[0].to_int() else panic("no bib"), cells[2]))
+    }
+
+    if tab.is_disabled("Next page") { return rows }
+    tab.click("Next page")
+  }
+}
+
+fn last_mat_to_see(runner: Runner) -> Int? {
+  places = [0, 5000, 10_000, 15_000, 20_000, 25_000, 30_000, 35_000, 40_000, 42_195]
+  for mat in reverse 0..10 {
+    if places[mat] <= runner.meters and not runner.unread_mats.has(mat) { return mat }
+  }
+
+  none
+}
+
+test "a card tells a finisher from a runner who withdrew" {
+  set_time_limit(120s)
+  runners = race_at(10 * 60 + 50).truth().runners
+  tab = open_at(11 * 60 + 30)
+  tab.click("Runners")
+  for (state, words) in [
+    (State.finished, "Finished"),
+    (State.withdrawn, "Known to have withdrawn"),
+  ] {
+    runner = runners.find_where(it => it.state == state) else panic("nobody is {state.name}")
+    tab.type("Follow a bib", "{runner + 1}")
+    expect text_of(tab, ".standing") == words
+  }
 }

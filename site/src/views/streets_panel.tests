@@ -1,5 +1,6 @@
-import test_tabs { css }
-import ../helpers { open_console, race_at, run_to, text_of }
+import test_tabs { BrowserTab, css }
+import ../helpers { open_at, open_console, race_at, run_to, text_of }
+import ./geography { stretch }
 import ../rules/race { Given }
 
 with test_tabs
@@ -67,4 +68,41 @@ test "a street that has reopened keeps its time, whatever the vehicle is told" {
     expect tab.attribute(gear.label, "aria-pressed") == "true"
     expect tab.texts(css(".when"))[0] == "open 09:30" and tab.count(css(".curb.open")) == 1
   }
+}
+
+// The streets whose curbs on the map have this class.
+fn curbs(tab: BrowserTab, class: Str) -> List<Street> {
+  Street.all.filter(it => tab.count(css(".curb.{class}[d='{stretch(it.from, it.to)}']")) == 1)
+}
+
+fn expect_offers(tab: BrowserTab, streets: [Street]) {
+  expect curbs(tab, "offered") == streets and curbs(tab, "open").is_empty()
+  expect Street.all.filter(it => tab.is_visible("Reopen {it.label}")) == streets
+  expect Street.all.filter(it => tab.is_visible("{it.label} can reopen")) == streets
+}
+
+test "the map, the list and the advice offer each street in the minute that the vehicle clears it" {
+  set_time_limit(240s)
+  tab = open_console()
+  tab.click("Streets")
+  tab.click("Fast")
+  for i, street in Street.all {
+    // It leaves at 08:55, and goes 250 meters a minute.
+    cleared = 8 * 60 + 55 + street.to.ceil_div(250)
+    run_to(tab, time_of_day(cleared - 1))
+    expect_offers(tab, Street.all[..i])
+    run_to(tab, time_of_day(cleared))
+    expect_offers(tab, Street.all[..i + 1])
+  }
+}
+
+test "each button reopens its own street, when several are on offer" {
+  set_time_limit(120s)
+  tab = open_at(11 * 60)
+  tab.click("Streets")
+  tab.click("Reopen Chapel Hill")
+  expect curbs(tab, "open") == [Street.chapel]
+  tab.click(css(".advice:last-child button"))
+  expect curbs(tab, "open") == [Street.ropewalk, Street.chapel]
+    and curbs(tab, "offered") == [Street.harbor]
 }
