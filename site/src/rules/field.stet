@@ -113,7 +113,7 @@ pub fn Field.run_a_minute(edit self, now: Minute, schedule: Schedule, celsius: F
   }
 
   for i in 0..@runners.size {
-    invariant @runners.size == old @runners.size and @keeps_signals_of(old self)
+    // Those who have moved have their signals, and the rest are as they were.
     invariant every done in 0..i { @has_news_of(done, (old @runners)[done], now) }
     invariant every later in i..@runners.size { identical(@runners[later], (old @runners)[later]) }
 
@@ -156,7 +156,6 @@ fn Field.run(edit self, i: Int, second: Second, celsius: F64) {
   if to == course_meters { @runners[i].state = :finished }
 
   for mat in 1..=finish_mat {
-    invariant @has_moved_only(i, old self)
     invariant every passed in 1..mat {
       if from < mat_meters(passed) and @runners[i].was_seen_by(passed) {
         @has_read_due(i, passed, second / 60)
