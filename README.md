@@ -33,28 +33,59 @@ the last to move is the one that's kept.
 
 ## The rules that it keeps
 
-These are proved for all inputs, in site/src/rules.
+### Proved
+
+These hold for every field of runners and any orders. The files are in site/src/rules.
 
 - **A runner seen at a later mat is never listed as missing at an earlier one,** in the list or on
-  their card, in whatever order the reads came. Everyone who is unaccounted for is counted as either
-  on the map or missing. (survey.stet)
+  their card. That's true of what the mats really saw, since each read reaches the ledger in the minute
+  that it's made, and it's true in whatever order the reads came. Everyone who is unaccounted for is
+  either on the map or missing, just once, as their card says. (survey.stet, race.stet)
 - **A street is offered for reopening exactly when the closing vehicle has driven all of it** and it's
-  still closed, and no other street can be reopened. No simulated runner is on the road anywhere
-  before the end of a street that's offered or open. (closure.stet, race.stet)
+  still closed, and no other street can be reopened. No simulated runner is then in a pen, or on the road
+  anywhere before that street's end. (closure.stet, race.stet)
 - **Starters equal finishers, known withdrawals and runners not yet accounted for.** A starter is anyone
-  whom a mat has read or who was reported as withdrawn. (ledger.stet)
-- Waves keep their order, go at least 15 minutes apart and are at most an hour late. A gun that has
-  gone is never moved, and the closing vehicle never leaves ahead of one. (waves.stet, desk.stet)
-- No van is on two trips at once, and the depot never sends more loads than it has. A table's cups
-  are always those supplied less those poured. (fleet.stet, water_table.stet)
+  whom a mat has read or who was reported as withdrawn. Nobody is counted as finished or withdrawn who
+  isn't. Once the closing vehicle is in, every finisher and every reported withdrawal is counted, and
+  only those who went home without a word are unaccounted for. (ledger.stet, race.stet, review.stet)
+- The closing vehicle leaves 10 minutes after the last gun, and moves at the speed that's set. It picks
+  up everyone whom it has overtaken, and nobody else. (desk.stet, field.stet, race.stet)
+- An order does what it says and nothing else, and one that's refused changes nothing. Short of going
+  back or starting over, nothing undoes a reopening or its time, a gun, a van's trip, a read or a
+  withdrawal. (desk.stet, race.stet)
+- Waves keep their order, go at least 15 minutes apart and are at most an hour late. (waves.stet)
+- No van sets off before it has had time to drive out and back, and the depot never sends more loads
+  than it has. A table's cups are always its opening stock and the loads that have reached it, less
+  those poured. (fleet.stet, water_table.stet, race.stet)
+- A runner's projected pace doesn't depend on their entry form once two mats have read them, one after
+  the other. (projection.stet)
 
-The rest is only tested:
+The proofs stop at the values that the views are handed, and say nothing of a call that panics. They
+take the course's distances and the vans' driving times from course.stet. They don't say that anyone
+is ever listed as missing, or how far a runner goes in a minute.
 
-- The simulation, that its reads and reports reach the ledger, and how long a van's trip takes.
+### Checked by the compiler
+
+- Only the review and the switch "Compare with the real runners" look at the real runners or a table's
+  real cups. (site/src/app.stet)
+- What a table radios goes only into the word that's shown for that table. (site/src/app.stet)
+- The estimates can't reach the page's race, or play one of their own. (package.stet)
+
+Those don't cover race.stet itself, which holds both the truth and the desk.
+
+### Only tested
+
+- The simulation: how runners slow, drink and drop out, how often a mat misses one, the time on a read,
+  how late a marshal's report is, when a table radios, and a van's time to unload and load.
 - The estimates: where a runner is, when they count as overdue, when a table runs dry and where a van
   should go. In the races that are tested, nine runners in ten are placed within 250 meters, and a dry
   time that's given an hour ahead is right to five minutes.
-- The review's figures, going back, saving, and all that the page draws.
+- That the review waits for the end, that the real crowd is drawn only while the switch is on, and that
+  the forecast on the screen doesn't give the morning away.
+- When a rehearsal ends, the review's other figures, going back, and saving. One test keeps a save from
+  the first release, and fails if a change to the simulation alters its tally.
+- All that the page draws. The offers are read back for every street, and the missing list and the
+  cards late in a race.
 
 The runners, the weather and the city are made up, and the model isn't fitted to any real race.
 
@@ -75,8 +106,8 @@ The runners, the weather and the city are made up, and the model isn't fitted to
 - site/src/rules has no vars or views. `Field` is the truth, `Desk` is what the console has heard, and
   `Race` passes news from one to the other. The estimates take only a `Desk`.
 - site/src/rehearsal.stet holds the page's state and runs the clock, and saving.stet keeps it.
-- site/src/views draws it. Only the review and the switch "Compare with the real runners" look at the
-  `Field`.
+- site/src/views draws it. A view can reach the `Field` only by `Race.truth`, and app.stet lists those
+  that may.
 
 The page uses Stet's look, icons, data tables, zoomable frame, tabs, dialogs and shortcuts. It leaves
 out extra/panes, since the two columns have to become one on a phone. It has no toasts, since a
