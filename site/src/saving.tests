@@ -77,6 +77,22 @@ test "a finished rehearsal opens at its review, and again after going back into 
   expect tab.is_visible("Rehearse again")
 }
 
+// At this size, "Rehearse again" appears just where "Reopen street" was.
+test "one press too many on the streets that are on offer doesn't erase the rehearsal" {
+  set_time_limit(120s)
+  tab = reopen_as(Saved { orders: reopenings(920)[..7].list(), minute: 920 })
+  tab.resize(1440, 900)
+  tab.hover(css(".advice:first-child button"))
+  for _ in 0..3 {
+    tab.pointer_down()
+    tab.pointer_up()
+    wait(1s)
+  }
+
+  tab.reload()
+  expect clock(tab) == "15:20" and tab.count(css(".log .order")) == 9
+}
+
 test "only asking for different runners changes the field" {
   set_time_limit(120s)
   button = each("Rehearse again", "Try different runners")
