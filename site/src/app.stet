@@ -4,6 +4,8 @@ import widgets/dialog
 import ./rehearsal
 import ./rules/race { Race }
 import ./rules/radio { Radio }
+import ./rules/review { baseline }
+import ./saving { restore }
 import ./views/briefing { Briefing }
 import ./views/crowd_chart { CrowdChart, RealCrowd }
 import ./views/decisions { Decisions }
@@ -20,6 +22,20 @@ claim never uses Race.truth except [ReviewScreen, RealCrowd]
 
 // What a table radios only goes into the word that's shown for it.
 claim never uses Radio.says_dry except [status_of]
+
+// No order is thrown away unless the director has been asked, and has said yes.
+claim before rehearsal.start_over(_) { dialog.confirm returned true }
+claim before rehearsal.rewind(_) { dialog.confirm returned true }
+
+// Nothing else makes a race that could take this one's place, apart from a reload and the choice of
+// morning, which both play its orders again. The review's baseline is only counted.
+claim never uses Race.new except [
+  rehearsal.start_over,
+  rehearsal.rewind,
+  rehearsal.set_morning,
+  restore,
+  baseline,
+]
 
 view Page() {
   <div class="app dark" on.keydown={hear_key(event)}>
