@@ -98,6 +98,7 @@ test "only asking for different runners changes the field" {
   button = each("Rehearse again", "Try different runners")
   tab = reopen_as(Saved { minute: 17 * 60 })
   tab.click(button)
+  tab.click(css("dialog button", text: "Start over"))
   saved = json.decode<Saved>(tab.stored(:local, "rehearsal") else "")
   expect (saved.plan.seed == 1) == (button == "Rehearse again") and saved.minute == console_opens
 }

@@ -2,7 +2,7 @@
 import ./log_panel { LogPanel }
 import ./review_tables { Closures, Shortages }
 import ./timeline { Timeline }
-import ../rehearsal
+import ./top_bar
 import ../rules/clock { streets_close, time_of_day }
 import ../rules/course { Street }
 import ../rules/race { Race }
@@ -24,10 +24,10 @@ pub view ReviewScreen(race: Race) {
         }
       </hgroup>
       <div class="button-pair">
-        <button on.click={rehearsal.start_over(1 + Random.below(1_000_000))}>
+        <button on.click={top_bar.ask_to_start_over(1 + Random.below(1_000_000))}>
           "Try different runners"
         </button>
-        <button class="primary" on.click={rehearsal.start_over(race.plan.seed)}>
+        <button class="primary" on.click={top_bar.ask_to_start_over(race.plan.seed)}>
           "Rehearse again"
         </button>
       </div>

@@ -78,6 +78,7 @@ test "the review tells what really happened" {
   expect tab.texts(css(".tally .count"))[1..] == figures
   tab.click("Review")
   tab.click("Rehearse again")
+  tab.click(css("dialog button", text: "Start over"))
   expect clock(tab) == "07:50" and tab.is_visible("Begin the rehearsal")
 }
 

@@ -53,13 +53,14 @@ view ClockControls() {
     class="ghost"
     aria-label="Start over"
     disabled={not rehearsal.has_begun and rehearsal.race.orders.is_empty()}
-    on.click={ask_to_start_over()}
+    on.click={ask_to_start_over(rehearsal.race.plan.seed)}
   >
     <Icon name={icons.rotate_ccw}/><span class="wide-only">"Start over"</span>
   </button>
 }
 
-action ask_to_start_over() {
+// `seed` picks the next rehearsal's runners.
+pub action ask_to_start_over(seed: Int) {
   skip if running
 
   rehearsal.pause()
@@ -69,7 +70,7 @@ action ask_to_start_over() {
     accept: "Start over",
     is_destructive: true,
   ) {
-    rehearsal.start_over(rehearsal.race.plan.seed)
+    rehearsal.start_over(seed)
   }
 }
 
