@@ -1,4 +1,4 @@
-import test_tabs { BrowserTab, css, open_tab, wait }
+import test_tabs { BrowserTab, css, open_blank_tab, open_tab, wait }
 import ./rules/race { Given, Plan, Race, replay }
 
 // Begins a rehearsal and pauses it at 07:50. Its clock won't stop for decisions.
@@ -11,13 +11,17 @@ pub fn open_console() -> BrowserTab {
   tab
 }
 
-// Opens the first hot morning at this minute, as if it had been saved with no orders given.
-pub fn open_at(minute: Int) -> BrowserTab {
-  tab = open_console()
-  tab.store(:local, "rehearsal", "\{\"minute\": {minute}\}")
-  tab.reload()
+// Opens the page in a browser where an earlier visit has left this text.
+pub fn open_saved(text: Str) -> BrowserTab {
+  tab = open_blank_tab()
+  tab.set_frame_rate(4)
+  tab.store(:local, "rehearsal", text)
+  tab.visit("/")
   tab
 }
+
+// Opens the first hot morning at this minute, as if it had been saved with no orders given.
+pub fn open_at(minute: Int) -> BrowserTab { open_saved("\{\"minute\": {minute}\}") }
 
 pub fn text_of(tab: BrowserTab, selector: Str) -> Text { tab.texts(css(selector)).join(" | ") }
 

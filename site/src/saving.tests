@@ -1,5 +1,5 @@
 import test_tabs { BrowserTab, css, wait }
-import ./helpers { clock, open_console, run_to, text_of }
+import ./helpers { clock, open_console, open_saved, run_to, text_of }
 import ./rules/course { Street }
 
 with test_tabs
@@ -29,31 +29,22 @@ test "a reload while the clock runs loses less than ten minutes" {
 }
 
 test "saved text that makes no sense gives a fresh rehearsal" {
-  tab = open_console()
-  tab.store(:local, "rehearsal", each("nonsense", `{"minute": -5}`, `{"plan": {"morning": "icy"}}`))
-  tab.reload()
+  tab = open_saved(each("nonsense", `{"minute": -5}`, `{"plan": {"morning": "icy"}}`))
   expect clock(tab) == "07:50" and tab.is_visible("Begin the rehearsal")
 }
 
 test "a saved order that breaks a rule is dropped" {
-  tab = open_console()
   orders: List<Given> = [
     Given { minute: 480, order: :reopen(:high) },
     Given { minute: 481, order: :delay(:gold) },
   ]
-  tab.store(:local, "rehearsal", json.encode(Saved { orders, minute: 490 }))
-  tab.reload()
+  tab = reopen_as(Saved { orders, minute: 490 })
   tab.click("Log")
   expect text_of(tab, ".log .order") == "Held the Gold wave 5 min"
     and tab.count(css(".curb.open")) == 0
 }
 
-fn reopen_as(saved: Saved) -> BrowserTab {
-  tab = open_console()
-  tab.store(:local, "rehearsal", json.encode(saved))
-  tab.reload()
-  tab
-}
+fn reopen_as(saved: Saved) -> BrowserTab { open_saved(json.encode(saved)) }
 
 test "a director who has emptied the depot is told so" {
   set_time_limit(120s)
@@ -135,9 +126,7 @@ const first_release_save = `{"plan":{"morning":"scorching","seed":42},"minute":6
 // tally here was recorded from the first release.
 test "a rehearsal that the first release saved comes back as it was" {
   set_time_limit(120s)
-  tab = open_console()
-  tab.store(:local, "rehearsal", first_release_save)
-  tab.reload()
+  tab = open_saved(first_release_save)
   expect text_of(tab, ".clock, .tally .count") == "11:30 | 5,819 | 350 | 2,925 | 2,544"
 
   tab.click("Log")
