@@ -108,6 +108,14 @@ test "two tabs each run a rehearsal of their own, and the last to move is kept" 
   expect clock(second) == "08:05" and second.count(css(".vans .out")) == 2
 }
 
+test "a reload keeps this tab's orders, though another tab has moved since" {
+  (first, second) = (open_console(), open_console())
+  first.click("Send a van to Ropery, 34 min away")
+  second.click("Scorching")
+  first.reload()
+  expect first.count(css(".vans .out")) == 1
+}
+
 test "starting over is kept across a reload, however little had happened" {
   tab = open_console()
   run_to(tab, "07:57")
