@@ -1,5 +1,6 @@
-import test_tabs { BrowserTab, css, wait }
+import test_tabs { BrowserTab, css, open_tab, wait }
 import ./helpers { clock, open_console, open_saved, run_to, text_of }
+import ./rules/closure { Gear }
 import ./rules/course { Street }
 
 with test_tabs
@@ -114,6 +115,57 @@ test "a reload keeps this tab's orders, though another tab has moved since" {
   second.click("Scorching")
   first.reload()
   expect first.count(css(".vans .out")) == 1
+}
+
+type Step = set_gear(Gear) | run_a_minute | start_and_pause | reload
+data Turn { in_first_tab: Bool, step: Step }
+type Turns = List<Turn> where it.size <= 6
+
+// What a director remembers of one tab.
+data Memory { minute: Minute = console_opens, gears: List<Gear> = [] }
+
+fn take_step(tab: BrowserTab, edit memory: Memory, step: Step) {
+  match step {
+    :set_gear(gear) => {
+      tab.click("Streets")
+      tab.click(gear.label)
+      if gear != (memory.gears.last() else :steady) { memory.gears.push(gear) }
+    }
+    :run_a_minute => {
+      memory.minute += 1
+      run_to(tab, clock.time_of_day(memory.minute))
+    }
+    :start_and_pause => for button in ["Run", "Pause"] { tab.click(button) }
+    :reload => tab.reload()
+  }
+}
+
+fn expect_to_show(tab: BrowserTab, memory: Memory) {
+  tab.click("Log")
+  expect clock(tab) == clock.time_of_day(memory.minute)
+  expect tab.texts(css(".log .order"))
+    == memory.gears.map(gear => "Set the closing vehicle to {gear.label}")
+}
+
+test "whatever two tabs do, each keeps its own rehearsal, and a new one gets the last to move" (
+  turns: Turns,
+) {
+  set_time_limit(240s)
+  tabs = [open_console(), open_console()]
+  var memories = List.filled(2, Memory {}), last_to_move = Memory {}
+  for turn in turns {
+    i = if turn.in_first_tab { 0 } else { 1 }
+    before = copy memories[i]
+    take_step(tabs[i], edit memories[i], turn.step)
+    if memories[i] != before { last_to_move = memories[i] }
+  }
+
+  for i, tab in tabs {
+    tab.reload()
+    expect_to_show(tab, memories[i])
+  }
+
+  expect_to_show(open_tab("/"), last_to_move)
 }
 
 test "starting over is kept across a reload, however little had happened" {
