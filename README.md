@@ -28,8 +28,8 @@ keep running or to decide for you. Press `?` for help and the keys.
 The review comes when the last street reopens, or at 17:00. On a hot morning, the console's advice
 alone leaves hundreds of runners without water. See whether you can get that to nobody.
 
-A rehearsal is kept in the browser across a reload. If several tabs are open, each runs its own, and
-the last to move is the one that's kept.
+A rehearsal is kept in the browser across a reload. If several tabs are open, each runs and keeps its
+own. A new tab begins from the last to move, so that's the only one left once they're all closed.
 
 ## The rules that it keeps
 

@@ -13,13 +13,20 @@ data Saved {
 
 Saved is Json
 
-// Each open tab runs a rehearsal of its own, and the last to move is the one that's kept.
-live slot = storage.slot("rehearsal", Saved {})
+// Each open tab runs a rehearsal of its own. A new tab begins from whichever moved last.
+live this_tab = storage.slot("rehearsal", Saved {}, area: :session)
+live last_to_move = storage.slot("rehearsal", Saved {})
 
 pub fn restore() -> Race {
-  replay(@slot.value.plan, @slot.value.orders, @slot.value.minute)
+  saved = @this_tab.found else @last_to_move.value
+  replay(saved.plan, saved.orders, saved.minute)
 }
 
 pub fn save(race: Race) {
-  @slot.set(Saved { plan: race.plan, orders: race.orders, minute: race.desk.now })
+  saved = Saved { plan: race.plan, orders: race.orders, minute: race.desk.now }
+
+  // A tab that was only reloaded or paused hasn't moved, so it leaves the others' work alone.
+  if @this_tab.found == saved { return }
+  @this_tab.set(saved)
+  @last_to_move.set(saved)
 }

@@ -1,3 +1,4 @@
+import random
 import test_tabs { BrowserTab, css, open_tab, wait }
 import ./helpers { clock, open_console, open_saved, run_to, text_of }
 import ./rules/closure { Gear }
@@ -105,8 +106,8 @@ test "two tabs each run a rehearsal of their own, and the last to move is kept" 
   expect first.count(css(".vans .out")) == 1 and second.count(css(".vans .out")) == 0
 
   first.click("Send a van to Chapel, 32 min away")
-  second.reload()
-  expect clock(second) == "08:05" and second.count(css(".vans .out")) == 2
+  third = open_tab("/")
+  expect clock(third) == "08:05" and third.count(css(".vans .out")) == 2
 }
 
 test "a reload keeps this tab's orders, though another tab has moved since" {
@@ -118,8 +119,6 @@ test "a reload keeps this tab's orders, though another tab has moved since" {
 }
 
 type Step = set_gear(Gear) | run_a_minute | start_and_pause | reload
-data Turn { in_first_tab: Bool, step: Step }
-type Turns = List<Turn> where it.size <= 6
 
 // What a director remembers of one tab.
 data Memory { minute: Minute = console_opens, gears: List<Gear> = [] }
@@ -147,25 +146,25 @@ fn expect_to_show(tab: BrowserTab, memory: Memory) {
     == memory.gears.map(gear => "Set the closing vehicle to {gear.label}")
 }
 
-test "whatever two tabs do, each keeps its own rehearsal, and a new one gets the last to move" (
-  turns: Turns,
-) {
+// Opening a page is slow, so this takes a few long runs and checks after each step.
+test "whatever two tabs do, each keeps its own rehearsal, and a new one gets the last to move" {
   set_time_limit(240s)
+  var rng = random.new(each(1, 2))
   tabs = [open_console(), open_console()]
-  var memories = List.filled(2, Memory {}), last_to_move = Memory {}
-  for turn in turns {
-    i = if turn.in_first_tab { 0 } else { 1 }
+  var memories = List.filled(2, Memory {}), latest = Memory {}
+  for _ in 0..30 {
+    i = rng.below(2)
     before = copy memories[i]
-    take_step(tabs[i], edit memories[i], turn.step)
-    if memories[i] != before { last_to_move = memories[i] }
-  }
+    gear = Gear.all[rng.below(Gear.all.size)]
+    steps: List<Step> = [:set_gear(gear), :run_a_minute, :start_and_pause, :reload]
+    take_step(tabs[i], edit memories[i], steps[rng.below(steps.size)])
+    if memories[i] != before { latest = memories[i] }
 
-  for i, tab in tabs {
-    tab.reload()
-    expect_to_show(tab, memories[i])
+    expect_to_show(tabs[i], memories[i])
+    new_tab = open_tab("/")
+    expect_to_show(new_tab, latest)
+    new_tab.close()
   }
-
-  expect_to_show(open_tab("/"), last_to_move)
 }
 
 test "starting over is kept across a reload, however little had happened" {
