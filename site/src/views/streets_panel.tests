@@ -106,3 +106,12 @@ test "each button reopens its own street, when several are on offer" {
   expect curbs(tab, "open") == [Street.ropewalk, Street.chapel]
     and curbs(tab, "offered") == [Street.harbor]
 }
+
+test "nobody is shown on the last street once the closing vehicle is in" {
+  set_time_limit(120s)
+  tab = open_at(15 * 60 + 19)
+  tab.click("Streets")
+  expect tab.is_visible("Reopen High Street")
+  expect tab.texts(css(".on-street")) == List.filled(9, "0")
+  expect text_of(tab, ".tally .detail") == "0 on the map, 43 missing"
+}
