@@ -1,6 +1,6 @@
 // Where the console believes each runner is, and whom it lists as missing.
 import ./clock { Minute, Second }
-import ./course { Mat, course_meters, finish_mat, mat_count, mat_meters }
+import ./course { Mat, Street, course_meters, finish_mat, mat_count, mat_meters }
 import ./desk { Desk }
 import ./ledger { Sighting, Track }
 import ./projection { from_sighting }
@@ -95,6 +95,23 @@ pub fn survey(desk: Desk) -> Survey {
   }
 
   found
+}
+
+// A runner whom the estimate has at the finish line is still on the last street.
+pub fn Survey.runners_on(self, street: Street) -> Int {
+  @placed.count(it => street.from <= min(it.meters, course_meters - 1) < street.to)
+}
+
+// The console never shows a runner on a street that it offers, or that's open to traffic.
+pub proof fn cleared_streets_are_shown_empty(desk: Desk, street: Street) {
+  require desk.closure.offered().has(street) or desk.closure.is_open(street)
+  claim survey(desk).runners_on(street) == 0
+}
+
+// When the closing vehicle is in, everyone who's still unaccounted for is in the missing list.
+pub proof fn the_last_list_is_whole(desk: Desk) {
+  require desk.closure.vehicle_meters == course_meters
+  claim survey(desk).missing.size == desk.ledger.tally().unaccounted
 }
 
 // What a runner's card says about one mat.

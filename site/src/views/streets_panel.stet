@@ -25,17 +25,14 @@ pub view StreetsPanel() {
     view cell(row, field) {
       match field {
         "street" => "{row.street.label}"
-        "runners" => <span class="on-street">{runners_on(row.street).with_commas()}</span>
+        "runners" => <span class="on-street">
+          {rehearsal.crowd.runners_on(row.street).with_commas()}
+        </span>
         "promised" => "{time_of_day(row.street.promised)}"
         else => <Reopening street={row.street}/>
       }
     }
   </data_table.Table>
-}
-
-// A runner whom the estimate has at the finish line is still on the last street.
-fn runners_on(street: Street) -> Int {
-  rehearsal.crowd.placed.count(it => street.from <= min(it.meters, course_meters - 1) < street.to)
 }
 
 view Vehicle() {
