@@ -96,7 +96,7 @@ The runners, the weather and the city are made up, and the model isn't fitted to
   form until two mats have read them. A table radios when it's dry, which is shown but isn't used in
   any estimate.
 - A runner is missing at the mat after their last read, once they're overdue by 3 minutes plus a fifth
-  of that leg's expected time.
+  of that leg's expected time, or once the closing vehicle is in.
 - A finisher whom the mat missed is reported by hand 20 minutes later. A few dropouts tell nobody, and
   stay unaccounted for to the end.
 - The closing vehicle leaves by itself, 10 minutes after the last gun.

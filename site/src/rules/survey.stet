@@ -8,7 +8,8 @@ import ./projection { from_sighting }
 // `speed` is in meters a minute.
 pub data Placed { runner: Int, meters: Int, speed: F64 }
 
-// The runner should have crossed `mat` at `due`, and is now well overdue.
+// The runner should have crossed `mat` by `due`. Either they're well overdue, or the closing
+// vehicle has come in without them.
 pub data Missing { runner: Int, mat: Mat, due: Minute, last_seen: Sighting }
 
 pub type Whereabouts = off_course | placed(Placed) | missing(Missing)
@@ -27,6 +28,7 @@ pub fn locate(desk: Desk, runner: Int) -> Whereabouts {
     :missing(missing) => missing.runner == runner
       and desk.ledger.tracks[runner].standing() == :unaccounted
       and is_unseen_from(desk.ledger.tracks[runner], missing.mat)
+      and missing.due <= desk.now
       and missing.last_seen.mat == missing.mat - 1
       and desk.ledger.tracks[runner].reads[missing.mat - 1] == some(missing.last_seen.second)
   }
@@ -45,8 +47,13 @@ pub fn locate(desk: Desk, runner: Int) -> Whereabouts {
   mat = seen.mat + 1
   due = projection.reaches(mat_meters(mat))
   now = F64(desk.now)
-  if now > due + grace(due - projection.minute) {
-    return :missing(Missing { runner, mat, due: due.to_int_clamped(), last_seen: seen })
+  if desk.closure.is_at_finish() or now > due + grace(due - projection.minute) {
+    return :missing(Missing {
+      runner,
+      mat,
+      due: min(due.to_int_clamped(), desk.now),
+      last_seen: seen,
+    })
   }
 
   // The closing vehicle would have picked them up if they were behind it.

@@ -51,6 +51,19 @@ test "at any mat and any pace, a runner is given 3 minutes and a fifth of the le
   expect survey(desk).missing.map(missing => missing.mat) == [mat]
 }
 
+test "a runner whom the closing vehicle didn't find is missing when it comes in, however slow" {
+  var desk = desk_of(1)
+  expect desk.obey(:change_gear(:fast))
+
+  // At 250 meters a minute from 08:55, it's in at 11:44. They're not due at 30 km until 12:00.
+  wait_until(edit desk, 703)
+  desk.hear_read(0, 4, 640 * 60)
+  desk.hear_read(0, 5, 680 * 60)
+  expect survey(desk).missing.is_empty()
+  wait_until(edit desk, 704)
+  expect survey(desk).missing.map(missing => (missing.mat, missing.due)) == [(6, 704)]
+}
+
 test "a runner who withdrew, finished or never came isn't missing" {
   var desk = desk_of(3)
   desk.hear_read(0, 0, 480 * 60)
