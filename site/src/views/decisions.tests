@@ -103,3 +103,15 @@ test "a clock that's waiting goes on when the console is left to decide" {
   tab.type("When there's a decision", "Decide for me")
   expect tab.count(css(".curb.open")) == 1 and tab.is_visible("Pause")
 }
+
+test "the clock waits at advice that came up during the briefing" {
+  tab = open_tab("/")
+  tab.set_frame_rate(4)
+  tab.click("Mild")
+  tab.click("Waves")
+  for _ in 0..12 { tab.click("Hold Red 5 min") }
+  tab.click("Begin the rehearsal")
+  wait(2s)
+  expect text_of(tab, ".advice strong") == "Ropery runs dry by 10:14"
+  expect clock(tab) == "07:51" and tab.is_visible("The clock is waiting for you")
+}
