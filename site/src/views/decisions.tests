@@ -1,5 +1,5 @@
 import test_tabs { BrowserTab, css, open_tab, wait }
-import ../helpers { clock, run_to, text_of }
+import ../helpers { clock, open_saved, run_to, text_of }
 
 with test_tabs
 
@@ -114,4 +114,27 @@ test "the clock waits at advice that came up during the briefing" {
   wait(2s)
   expect text_of(tab, ".advice strong") == "Ropery runs dry by 10:14"
   expect clock(tab) == "07:51" and tab.is_visible("The clock is waiting for you")
+}
+
+// Each rehearsal is opened with the waves held, during the briefing or after it.
+fn open_held(holds: Int, minute: Minute) -> BrowserTab {
+  orders = List.filled(holds, `{"minute": 470, "order": {"delay": "red"}}`).join(",")
+  open_saved("\{\"orders\": [{orders}], \"minute\": {minute}\}")
+}
+
+test "only advice that's on the screen can be passed over" {
+  set_time_limit(120s)
+  tab = open_held(each(0, 6, 12), each(470, 475))
+  shown = tab.count(css(".advice"))
+  tab.press("p")
+  wait(1s)
+  expect tab.is_visible("The clock is waiting for you") == (tab.count(css(".advice")) > shown)
+}
+
+test "only advice that's on the screen can be taken" {
+  set_time_limit(120s)
+  tab = open_held(each(0, 6, 12), each(470, 475))
+  shown = tab.count(css(".advice"))
+  tab.press("a")
+  expect tab.count(css(".vans .out")) == shown
 }
