@@ -1,5 +1,5 @@
 // The rehearsal that's on the screen, and the clock that drives it.
-import ./rules/advice { advise }
+import ./rules/advice { Advice, advise }
 import ./rules/clock { console_opens }
 import ./rules/desk { Order }
 import ./rules/outlook
@@ -44,7 +44,9 @@ pub live is_over = @race.is_over()
 pub live shows_review = @is_over and not @prefers_console
 pub live crowd = survey(@race.desk)
 pub live outlooks = outlook.outlooks(@race.desk)
-pub live advice = advise(@race.desk, @outlooks)
+
+// The briefing takes the advice's place on the screen, so there's none to take or pass over.
+pub live advice: List<Advice> = if @has_begun { advise(@race.desk, @outlooks) } else { [] }
 live has_new_advice = @advice.any(it => not @passed_over.has(it.order()))
 
 pub fn give(order: Order) {
