@@ -1,5 +1,5 @@
 import test_tabs { css, open_tab, wait }
-import ../helpers { clock, text_of }
+import ../helpers { clock, open_at, text_of }
 
 with test_tabs
 
@@ -31,4 +31,12 @@ test "the clock stands while the help is open" {
   wait(2s)
   tab.click("Close")
   expect clock(tab) == stopped_at and tab.is_visible("Run")
+}
+
+test "holding the key for advice sends one van" {
+  tab = open_at(8 * 60 + 10)
+  tab.key_down("a")
+  for _ in 0..2 { tab.key_repeat("a") }
+  tab.key_up("a")
+  expect tab.count(css(".vans .out")) == 1
 }
