@@ -40,3 +40,15 @@ test "holding the key for advice sends one van" {
   tab.key_up("a")
   expect tab.count(css(".vans .out")) == 1
 }
+
+test "no shortcut does more for being held down" {
+  set_time_limit(120s)
+  key = commands[each(0..commands.size)].keys
+  tab = open_at(8 * 60 + 10)
+  tab.key_down(key)
+  after_one_press = tab.screen()
+  for _ in 0..2 {
+    tab.key_repeat(key)
+    expect tab.screen() == after_one_press
+  }
+}
