@@ -19,6 +19,7 @@ var is_open = false
 var listener = shortcuts.Listener()
 
 pub fn hear_key(event: KeyEvent) {
+  if event.repeat { return }
   match (@listener.press(event, commands) else return) {
     :toggle_clock => rehearsal.toggle_clock()
     :take_advice => rehearsal.give(rehearsal.advice.first()?.order() else return)
