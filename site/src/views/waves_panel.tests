@@ -1,5 +1,5 @@
 import test_tabs { css }
-import ../helpers { open_console, run_to, text_of }
+import ../helpers { open_at, open_console, run_to, text_of }
 
 with test_tabs
 
@@ -31,4 +31,13 @@ test "no wave can be held once the delays add up to an hour" {
     css(".vehicle-leaves"),
     "09:55. At its present speed, 9 streets will reopen late.",
   )
+}
+
+test "a street that has already reopened isn't said to be going to reopen late" {
+  set_time_limit(120s)
+  tab = open_at(9 * 60 + 50)
+  tab.click("Waves")
+  expect tab.has_text(css(".vehicle-leaves"), "1 street will reopen late.")
+  tab.click("Reopen street")
+  expect text_of(tab, ".vehicle-leaves") == "The closing vehicle is cleared to leave at 08:55."
 }
