@@ -26,7 +26,15 @@ pub fn minutes_late(desk: Desk, street: Street) -> Int? {
   max(opens - street.promised, 0)
 }
 
+// The streets that are still closed, and can't be reopened by their promised time in this gear.
 pub fn late_streets(desk: Desk) -> Int {
+  claim result == Street.all.count(
+    street => desk.closure.reopened_at(street) is none and match desk.vehicle_reaches(street.to) {
+      some(minute) => minute > street.promised
+      none => true
+    }
+  )
+
   Street.all.count(street => minutes_late(desk, street) != 0)
 }
 
