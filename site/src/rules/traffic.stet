@@ -35,7 +35,7 @@ pub fn late_streets(desk: Desk) -> Int {
     }
   )
 
-  Street.all.count(street => minutes_late(desk, street) != 0)
+  Street.all.count(street => not desk.closure.is_open(street) and minutes_late(desk, street) != 0)
 }
 
 // The runners whom the vehicle would beat to the finish, and so would have to pick up.
