@@ -104,3 +104,14 @@ test "a card tells a finisher from a runner who withdrew" {
     expect text_of(tab, ".standing") == words
   }
 }
+
+test "the missing list doesn't say that most were only unread, when most have stopped" {
+  set_time_limit(120s)
+  runners = race_at(14 * 60).truth().runners
+  tab = open_at(14 * 60)
+  tab.click("Runners")
+  rows = missing_rows(tab)
+  stopped = rows.count(((bib, _)) => runners[bib - 1].state is not :running | :finished)
+  expect stopped * 2 > rows.size
+  expect not tab.has_text(css(".hint"), "Most only passed it unread")
+}
