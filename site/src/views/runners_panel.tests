@@ -1,6 +1,8 @@
 import test_tabs { BrowserTab, css }
 import ../helpers { open_at, open_console, race_at, run_to, text_of }
+import ../rules/race { Plan, Race }
 import ../rules/runner { Runner, State }
+import ../rules/weather { Morning }
 
 with test_tabs
 
@@ -114,4 +116,26 @@ test "the missing list doesn't say that most were only unread, when most have st
   stopped = rows.count(((bib, _)) => runners[bib - 1].state is not :running | :finished)
   expect stopped * 2 > rows.size
   expect not tab.has_text(css(".hint"), "Most only passed it unread")
+}
+
+fn real_reason(runner: Runner, missing_at: Mat) -> Str {
+  if runner.state is not :running | :finished { return "dropped out" }
+  if runner.meters >= course.mat_meters(missing_at) { "unread" } else { "slowed" }
+}
+
+test "the list's hint gives every reason for which someone in it is really missing" {
+  set_time_limit(120s)
+  tab = open_console()
+  tab.click("Runners")
+  var race = Race(Plan { morning: each(Morning.mild, Morning.scorching), seed: 2 })
+  var reasons = Set<Text>()
+  while not race.is_over() {
+    race.run_until(race.desk.now + 30)
+    for missing in survey.survey(race.desk).missing {
+      reasons.add(real_reason(race.truth().runners[missing.runner], missing.mat))
+    }
+  }
+
+  expect reasons.size >= 2
+  for reason in reasons { expect tab.has_text(css(".hint"), reason) }
 }
