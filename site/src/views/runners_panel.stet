@@ -92,7 +92,8 @@ view MissingList() {
   live table = data_table.table(@rows, row => "{row.bib}", @columns, default_sort: "-overdue")
 
   <p class="hint">
-    "A runner is missing when they're well overdue at their next mat, or the closing vehicle is in. Most only passed it unread, and leave this list when a later mat sees them."
+    "A runner is missing when they're well overdue at their next mat, or the closing vehicle is in. "
+    "They may have dropped out, slowed badly or passed the mat unread. They leave this list when a mat sees them, or their withdrawal is reported."
   </p>
   <data_table.Table
     table={@table}
