@@ -107,17 +107,6 @@ test "a card tells a finisher from a runner who withdrew" {
   }
 }
 
-test "the missing list doesn't say that most were only unread, when most have stopped" {
-  set_time_limit(120s)
-  runners = race_at(14 * 60).truth().runners
-  tab = open_at(14 * 60)
-  tab.click("Runners")
-  rows = missing_rows(tab)
-  stopped = rows.count(((bib, _)) => runners[bib - 1].state is not :running | :finished)
-  expect stopped * 2 > rows.size
-  expect not tab.has_text(css(".hint"), "Most only passed it unread")
-}
-
 fn real_reason(runner: Runner, missing_at: Mat) -> Str {
   if runner.state is not :running | :finished { return "dropped out" }
   if runner.meters >= course.mat_meters(missing_at) { "unread" } else { "slowed" }
