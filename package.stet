@@ -7,6 +7,9 @@ limits site
   // The estimates have only the Desk that they're given. They can't run a race of their own,
   // or reach the page's.
   only site/src/rehearsal, site/src/saving, site/src/rules/review, site/src/views/ may use site/src/rules/race.stet
+  only site/src/rules/race, site/src/rules/review, site/src/views/ may use site/src/rules/field.stet
+  only site/src/rules/field, site/src/rules/review, site/src/views/ may use site/src/rules/runner.stet, site/src/rules/water_table.stet
+  only site/src/views/ may use site/src/rules/review.stet
   only site/src/app, site/src/views/ may use site/src/rehearsal.stet, site/src/views/
   only site/src/rehearsal may use site/src/saving.stet
 
