@@ -125,6 +125,16 @@ pub spec fn Desk.has_obeyed(self, order: Order, before: Desk) -> Bool {
     }
 }
 
+// All that an order can change is as it was.
+pub spec fn Desk.has_same_orders_as(self, before: Desk) -> Bool {
+  identical(@schedule, before.schedule)
+    and identical(@fleet, before.fleet)
+    and @closure.gear == before.closure.gear
+    and every street: Street {
+      @closure.reopened_at(street) == before.closure.reopened_at(street)
+    }
+}
+
 pub fn Desk.pass_a_minute(edit self, morning: Morning) {
   claim identical(self, Desk {
     ..old self,

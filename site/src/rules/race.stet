@@ -163,6 +163,12 @@ pub fn Race.give(edit self, order: Order) -> Bool {
 }
 
 pub fn Race.run_until(edit self, minute: Minute) {
+  // Time alone holds no wave, sends no van, changes no gear and reopens no street.
+  claim @orders == old @orders and @desk.has_same_orders_as(old @desk)
+
+  // The clock gets there unless the rehearsal ends first, and goes no further.
+  claim @desk.now <= max(minute, old @desk.now) and (@desk.now >= minute or @is_over())
+
   while @desk.now < minute and not @is_over() { @run_a_minute() }
 }
 
