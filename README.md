@@ -40,10 +40,12 @@ These hold for every field of runners and any orders. The files are in site/src/
 - **A runner seen at a later mat is never listed as missing at an earlier one,** in the list or on
   their card. That's true of what the mats really saw, since each read reaches the ledger in the minute
   that it's made, and it's true in whatever order the reads came. Everyone who is unaccounted for is
-  either on the map or missing, just once, as their card says. (survey.stet, race.stet)
+  either on the map or missing, just once, as their card says. Once the closing vehicle is in, they're
+  all missing. (survey.stet, race.stet)
 - **A street is offered for reopening exactly when the closing vehicle has driven all of it** and it's
   still closed, and no other street can be reopened. No simulated runner is then in a pen, or on the road
-  anywhere before that street's end. (closure.stet, race.stet)
+  anywhere before that street's end, and the estimate counts nobody on it. (closure.stet, race.stet,
+  survey.stet)
 - **Starters equal finishers, known withdrawals and runners not yet accounted for.** A starter is anyone
   whom a mat has read or who was reported as withdrawn. Nobody is counted as finished or withdrawn who
   isn't. Once the closing vehicle is in, every finisher and every reported withdrawal is counted, and
@@ -52,7 +54,12 @@ These hold for every field of runners and any orders. The files are in site/src/
   up everyone whom it has overtaken, and nobody else. (desk.stet, field.stet, race.stet)
 - An order does what it says and nothing else, and one that's refused changes nothing. Short of going
   back or starting over, nothing undoes a reopening or its time, a gun, a van's trip, a read or a
-  withdrawal. (desk.stet, race.stet)
+  withdrawal. Time alone holds no wave, sends no van, changes no gear and reopens no street.
+  (desk.stet, race.stet)
+- The page starts over or goes back only after it has asked, and been told yes. (site/src/app.stet)
+- The streets that are counted as going to be late are just those that are still closed and can't
+  reopen by their promised time. Working out when the vehicle will reach them is only tested.
+  (traffic.stet)
 - Waves keep their order, go at least 15 minutes apart and are at most an hour late. (waves.stet)
 - No van sets off before it has had time to drive out and back, and the depot never sends more loads
   than it has. A table's cups are always its opening stock and the loads that have reached it, less
@@ -62,16 +69,20 @@ These hold for every field of runners and any orders. The files are in site/src/
 
 The proofs stop at the values that the views are handed, and say nothing of a call that panics. They
 take the course's distances and the vans' driving times from course.stet. They don't say that anyone
-is ever listed as missing, or how far a runner goes in a minute.
+is listed as missing before the closing vehicle is in, or how far a runner goes in a minute.
 
 ### Checked by the compiler
 
 - Only the review and the switch "Compare with the real runners" look at the real runners or a table's
   real cups. (site/src/app.stet)
-- What a table radios goes only into the word that's shown for that table. (site/src/app.stet)
-- The estimates can't reach the page's race, or play one of their own. (package.stet)
+- Only a table's shown status asks whether it has radioed that it's dry. (site/src/app.stet)
+- The estimates can't reach the page's race, play one of their own, or run the simulated runners.
+  (package.stet)
+- The page makes a new race only when it loads, starts over, goes back or changes the morning, and for
+  the review's comparison. (site/src/app.stet)
 
-Those don't cover race.stet itself, which holds both the truth and the desk.
+Those don't cover race.stet itself, which holds both the truth and the desk, and could hand either to
+anyone. Nor do they stop an estimate from comparing the whole radio with `==`, which is only tested.
 
 ### Only tested
 
@@ -79,11 +90,16 @@ Those don't cover race.stet itself, which holds both the truth and the desk.
   how late a marshal's report is, when a table radios, and a van's time to unload and load.
 - The estimates: where a runner is, when they count as overdue, when a table runs dry and where a van
   should go. In the races that are tested, nine runners in ten are placed within 250 meters, and a dry
-  time that's given an hour ahead is right to five minutes.
+  time that's given an hour ahead is right to five minutes. A table's estimated cups can be several
+  hundred off, and can creep up after it's packed up: a runner who withdraws isn't counted at any
+  table beyond their last read.
 - That the review waits for the end, that the real crowd is drawn only while the switch is on, and that
   the forecast on the screen doesn't give the morning away.
-- When a rehearsal ends, the review's other figures, going back, and saving. One test keeps a save from
-  the first release, and fails if a change to the simulation alters its tally.
+- When a rehearsal ends, the review's other figures, going back, and saving, also with two tabs open.
+  One test keeps a save from the first release, and fails if a change to the simulation alters its
+  tally.
+- When the clock waits, that only advice on the screen can be taken or passed over, that a held key
+  acts once, and that changing the morning keeps the orders.
 - All that the page draws. The offers are read back for every street, and the missing list and the
   cards late in a race.
 
