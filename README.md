@@ -31,6 +31,27 @@ alone leaves hundreds of runners without water. See whether you can get that to 
 A rehearsal is kept in the browser across a reload. If several tabs are open, each runs and keeps its
 own. A new tab begins from the last to move, so that's the only one left once they're all closed.
 
+## Aid teams
+
+Some runners who drop out sit by the road until they're picked up. Three aid teams can fetch them.
+
+- **A search** covers a leg: the road from one mat up to, but not including, the next. The team reaches
+  the first mat 10 minutes after it's sent, and then rides 250 meters a minute. At each minute's end it
+  picks up those sitting on that minute's stretch, nearest first and then by bib, unless the closing
+  vehicle gets to them in the same minute. Each is a known withdrawal at once.
+- The search ends when the team's four seats are full or it reaches the next mat, and the team is free
+  10 minutes later. A search is refused if no team is free, another search of that leg hasn't ended, or
+  the closing vehicle has driven the whole leg.
+- **A missing runner has one mark at most.** It's "Not found" if a team that was sent at or after their
+  due time has finished their leg with a seat to spare. Their leg ends at the mat where they're missing.
+  Otherwise it's "Likely stopped" once they're 45 minutes overdue.
+- **The advice** is to search the leg with the most runners marked "Likely stopped", of those that a
+  team could be sent to now. The earlier leg wins a tie. It comes after the other advice, and stops the
+  clock as a van's does. Once a team has been sent, where the next should go is a new question.
+- **The review** counts those who sat down, and who picked them up. A wait runs from the first clock
+  minute that finds a runner sitting until their pickup, or the rehearsal's end. The longest wait, and
+  the number over an hour, are shown beside those of the same rehearsal with its searches left out.
+
 ## The rules that it keeps
 
 ### Proved
@@ -116,6 +137,10 @@ The runners, the weather and the city are made up, and the model isn't fitted to
 - A finisher whom the mat missed is reported by hand 20 minutes later. A few dropouts tell nobody, and
   stay unaccounted for to the end.
 - The closing vehicle leaves by itself, 10 minutes after the last gun.
+
+The owner has since settled these. No list of rehearsals is kept. The radio prompts no advice. Estimates
+may use entry forms and the forecast. A street's offer has no warning about missing runners. A table
+that's packed up shows no figure for its cups, since the estimate can creep upward.
 
 ## The code
 
