@@ -40,10 +40,11 @@ pub view Water() {
   }
 }
 
-// The ring is full when the table has as much as it opened with.
+// The ring is full when the table has as much as it opened with, and empty once it's packed up.
 view Gauge(outlook: Outlook) {
   live status = status_of(rehearsal.desk, outlook)
-  live percent = min(outlook.cups_left * 100 / outlook.station.opening_cups, 100)
+  live cups = if @status == :packed_up { 0 } else { outlook.cups_left }
+  live percent = min(@cups * 100 / outlook.station.opening_cups, 100)
 
   <g
     class="gauge at-{outlook.station.name} {@status.tone()}"

@@ -75,7 +75,10 @@ view Stock(outlook: Outlook) {
       <path class="level" d="M0 0{@levels}V0"/>
       <path class="present" d="M{rehearsal.now - console_opens} 0V{-@top}"/>
     </svg>
-    <span class="cups">{outlook.cups_left.with_commas()}</span>
+    // The estimate can creep upward once the table has gone.
+    if not rehearsal.desk.is_packed_up(outlook.station) {
+      <span class="cups">{outlook.cups_left.with_commas()}</span>
+    }
   </div>
 }
 

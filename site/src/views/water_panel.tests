@@ -1,5 +1,5 @@
 import test_tabs { css }
-import ../helpers { attribute_of, open_console, race_at, run_to, text_of }
+import ../helpers { attribute_of, open_at, open_console, open_saved, race_at, run_to, text_of }
 import ../rules/outlook { outlooks }
 
 with test_tabs
@@ -63,4 +63,21 @@ test "a table's figures and its little chart follow its outlook" {
   charts = "tr:has([aria-label='{to_guildhall}'])"
   expect attribute_of(tab, "{charts} .level", "d").contains("L39 -9000L42 -11500")
   expect attribute_of(tab, "{charts} .present", "d") == "M30 0V-11500"
+}
+
+test "a table shows its estimated cups until it's packed up, and then no figure" {
+  ropery = "tr:has([aria-label='{to_ropery}'])"
+  tab = open_at(9 * 60 + 31)
+  expect text_of(tab, "{ropery} .cups") == outlooks(race_at(571).desk)[0].cups_left.with_commas()
+
+  run_to(tab, "09:32")
+  expect text_of(tab, "{ropery} .stock") == "" and text_of(tab, "{ropery} .verdict") == "Packed up"
+  expect tab.count(css(".cups")) == 7
+}
+
+test "the map shows no stock at a table that was packed up with cups to spare" {
+  tab = open_saved(`{"plan": {"morning": "mild", "seed": 1}, "minute": 571}`)
+  expect attribute_of(tab, ".at-ropery .ring", "stroke-dasharray") != "0 100"
+  run_to(tab, "09:32")
+  expect attribute_of(tab, ".at-ropery .ring", "stroke-dasharray") == "0 100"
 }
