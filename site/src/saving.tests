@@ -198,3 +198,10 @@ test "a rehearsal that the first release saved comes back as it was" {
     "Set the closing vehicle to Fast",
   ]
 }
+
+test "a search is saved and logged like any other order" {
+  tab = open_saved(`{"minute": 490, "orders": [{"minute": 480, "order": {"search": 3}}]}`)
+  tab.reload()
+  tab.click("Log")
+  expect text_of(tab, ".log .minute, .log .order") == "08:00 | Sent an aid team to search 15–20 km"
+}

@@ -16,6 +16,15 @@ pub fn mat_label(mat: Mat) -> Text {
   if mat == 0 { "Start" } else if mat == finish_mat { "Finish" } else { "{mat * 5} km" }
 }
 
+// The road from the mat with this number up to, but not including, the next.
+pub const leg_count = mat_count - 1
+pub type Leg = Int where 0 <= it < leg_count
+
+pub fn leg_label(leg: Leg) -> Text {
+  shares_unit = 0 < leg < finish_mat - 1
+  "{if shares_unit { "{leg * 5}" } else { mat_label(leg) }}–{mat_label(leg + 1)}"
+}
+
 // A water table. `drive` is the minutes that a van takes to reach it from the depot.
 pub table Station | label: Str    | meters: Int | opening_cups: Int | drive: Int {
   ropery          | "Ropery"      | 4000        | 7000              | 34
@@ -50,6 +59,8 @@ expect List.filled_by(mat_count, mat => mat_meters(mat))
   == [0, 5000, 10_000, 15_000, 20_000, 25_000, 30_000, 35_000, 40_000, 42_195]
 
 expect mat_label(0) == "Start" and mat_label(8) == "40 km" and mat_label(9) == "Finish"
+expect [leg_label(0), leg_label(1), leg_label(7), leg_label(8)]
+  == ["Start–5 km", "5–10 km", "35–40 km", "40 km–Finish"]
 
 test "the streets cover the course from end to end" {
   var reached = 0

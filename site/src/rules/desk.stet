@@ -2,11 +2,12 @@
 // simulated runners.
 import ./clock { Minute, Second, console_opens }
 import ./closure { Closure, Gear }
-import ./course { Mat, Station, Street, course_meters }
+import ./course { Leg, Mat, Station, Street, course_meters, mat_meters }
 import ./fleet { Fleet, Trip, Van }
 import ./ledger { Ledger }
 import ./radio { Radio }
 import ./start_list { Entry }
+import ./teams { Teams }
 import ./waves { Schedule, Wave }
 import ./weather { Morning, warning_comes }
 
@@ -16,6 +17,7 @@ pub type Order =
   | send_van(Station)
   | change_gear(Gear)
   | reopen(Street)
+  | search(Leg)
 
 pub type Desk {
   pub readonly entries: List<Entry>,
@@ -24,6 +26,7 @@ pub type Desk {
   pub readonly forecast: Morning = :mild,
   pub readonly schedule: Schedule = Schedule(),
   pub readonly fleet: Fleet = Fleet(),
+  pub readonly teams: Teams = Teams(),
   pub readonly closure: Closure = Closure(),
   pub readonly radio: Radio = Radio([]),
 }
@@ -62,6 +65,14 @@ pub fn Desk.can_send_van(self, station: Station) -> Bool {
   not @is_packed_up(station) and @fleet.ready_van(@now) is not none
 }
 
+pub fn Desk.has_driven(self, leg: Leg) -> Bool { @closure.vehicle_meters >= mat_meters(leg + 1) }
+
+pub fn Desk.can_search(self, leg: Leg) -> Bool {
+  claim result == @allows(:search(leg))
+
+  not @has_driven(leg) and @teams.can_send(leg, @now)
+}
+
 // When the closing vehicle will reach a place if its gear isn't changed, or none if it's held.
 pub fn Desk.vehicle_reaches(self, meters: Int) -> Minute? {
   max(@now, @schedule.vehicle_leaves()) + (try @closure.minutes_to(meters))
@@ -79,6 +90,7 @@ pub fn Desk.obey(edit self, order: Order) -> Bool {
     :send_van(station) => @can_send_van(station) and @fleet.send(station, @now)
     :change_gear(gear) => @closure.change_gear(gear)
     :reopen(street) => @closure.reopen(street, @now)
+    :search(leg) => not @has_driven(leg) and @teams.send(leg, @now)
   }
 }
 
@@ -90,6 +102,7 @@ pub spec fn Desk.allows(self, order: Order) -> Bool {
       @closure.vehicle_meters < station.meters and @fleet.ready_van(@now) is not none
     :change_gear(gear) => gear != @closure.gear and @closure.vehicle_meters < course_meters
     :reopen(street) => street.to <= @closure.vehicle_meters and @closure.reopened_at(street) is none
+    :search(leg) => @closure.vehicle_meters < mat_meters(leg + 1) and @teams.allows(leg, @now)
   }
 }
 
@@ -98,7 +111,8 @@ pub spec fn Desk.has_obeyed(self, order: Order, before: Desk) -> Bool {
   is_schedule_kept = identical(@schedule, before.schedule)
   is_fleet_kept = identical(@fleet, before.fleet)
   is_closure_kept = identical(@closure, before.closure)
-  identical(self, Desk { ..before, schedule: @schedule, fleet: @fleet, closure: @closure })
+  identical(self, Desk { ..before, schedule: @schedule, fleet: @fleet, teams: @teams, closure: @closure })
+    and (order is :search(_) or identical(@teams, before.teams))
     and match order {
       :delay(wave) =>
         is_fleet_kept and is_closure_kept and @schedule.is_shift_of(before.schedule, wave, 5)
@@ -122,6 +136,10 @@ pub spec fn Desk.has_obeyed(self, order: Order, before: Desk) -> Bool {
           @closure.reopened_at(street)
             == (if street == opened { some(@now) } else { before.closure.reopened_at(street) })
         }
+      :search(leg) => is_schedule_kept
+        and is_fleet_kept
+        and is_closure_kept
+        and @teams.has_sent(leg, @now, before.teams)
     }
 }
 

@@ -3,6 +3,7 @@ import icons { Icon }
 import widgets/dialog
 import ../rehearsal
 import ../rules/clock { time_of_day }
+import ../rules/course { leg_label }
 import ../rules/desk { Order }
 import ../rules/waves { delay_step }
 
@@ -13,6 +14,7 @@ fn describe(order: Order) -> Text {
     :send_van(station) => "Sent a van to {station.label}"
     :change_gear(gear) => "Set the closing vehicle to {gear.label}"
     :reopen(street) => "Reopened {street.label}"
+    :search(leg) => "Sent an aid team to search {leg_label(leg)}"
   }
 }
 
