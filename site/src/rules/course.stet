@@ -59,6 +59,7 @@ expect List.filled_by(mat_count, mat => mat_meters(mat))
   == [0, 5000, 10_000, 15_000, 20_000, 25_000, 30_000, 35_000, 40_000, 42_195]
 
 expect mat_label(0) == "Start" and mat_label(8) == "40 km" and mat_label(9) == "Finish"
+
 expect [leg_label(0), leg_label(1), leg_label(7), leg_label(8)]
   == ["Start–5 km", "5–10 km", "35–40 km", "40 km–Finish"]
 

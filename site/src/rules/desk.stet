@@ -36,13 +36,14 @@ pub type Desk {
   claim @closure.vehicle_meters == 0 or @now > @schedule.gun(:gold) + 10
   claim every method { @can_follow(old self) }
 
-// What has happened stays so: a reopening, a gun, a van's trip, a read or a withdrawal.
+// What has happened stays so: a reopening, a gun, a van's trip, a search, a read or a withdrawal.
 pub spec fn Desk.can_follow(self, earlier: Desk) -> Bool {
   @now >= earlier.now
     and identical(@entries, earlier.entries)
     and @closure.can_follow(earlier.closure)
     and @ledger.can_follow(earlier.ledger)
     and @fleet.trips.starts_with(earlier.fleet.trips)
+    and @teams.can_follow(earlier.teams)
     and every wave: Wave {
       if earlier.schedule.gun(wave) <= earlier.now {
         @schedule.gun(wave) == earlier.schedule.gun(wave)
@@ -111,7 +112,13 @@ pub spec fn Desk.has_obeyed(self, order: Order, before: Desk) -> Bool {
   is_schedule_kept = identical(@schedule, before.schedule)
   is_fleet_kept = identical(@fleet, before.fleet)
   is_closure_kept = identical(@closure, before.closure)
-  identical(self, Desk { ..before, schedule: @schedule, fleet: @fleet, teams: @teams, closure: @closure })
+  identical(self, Desk {
+    ..before,
+    schedule: @schedule,
+    fleet: @fleet,
+    teams: @teams,
+    closure: @closure,
+  })
     and (order is :search(_) or identical(@teams, before.teams))
     and match order {
       :delay(wave) =>
@@ -147,6 +154,7 @@ pub spec fn Desk.has_obeyed(self, order: Order, before: Desk) -> Bool {
 pub spec fn Desk.has_same_orders_as(self, before: Desk) -> Bool {
   identical(@schedule, before.schedule)
     and identical(@fleet, before.fleet)
+    and @teams.has_same_searches_as(before.teams)
     and @closure.gear == before.closure.gear
     and every street: Street {
       @closure.reopened_at(street) == before.closure.reopened_at(street)
@@ -192,5 +200,14 @@ pub fn Desk.hear_read(edit self, runner: Int, mat: Mat, second: Second) {
 }
 
 pub fn Desk.hear_withdrawal(edit self, runner: Int) { @ledger.record_withdrawal(runner) }
+
+// The team on this search reports how many it has just picked up.
+pub fn Desk.hear_team(edit self, index: Int, count: Int) {
+  proved require 0 <= index < @teams.searches.size
+    and @teams.searches[index].has_just_ridden(@now)
+    and 0 <= count <= teams.seats - @teams.searches[index].aboard
+
+  @teams.take_aboard(index, count, @now)
+}
 
 pub fn Desk.hear_tables(edit self, take dry: List<Station>) { @radio = Radio(dry) }

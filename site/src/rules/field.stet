@@ -38,7 +38,7 @@ pub type Field {
   claim every signal in @signals {
     0 <= signal.runner < @runners.size and match signal.news {
       :read(mat, _) => can_be_read(@runners[signal.runner], mat)
-      :withdrawal => @runners[signal.runner].state is :withdrawn | :picked_up
+      :withdrawal => @runners[signal.runner].state is :withdrawn | :picked_up | :aided
     }
   }
 
@@ -96,6 +96,8 @@ pub fn Field.new(entries: [Entry], edit rng: random.Rng) -> Field {
 pub fn Field.table_at(self, station: Station) -> read WaterTable { @tables[Int(station)] }
 
 pub fn Field.picked_up(self) -> Int { @runners.count(runner => runner.state == :picked_up) }
+
+pub fn Field.aided(self) -> Int { @runners.count(runner => runner.state == :aided) }
 
 pub fn Field.restock(edit self, station: Station, cups: Int) { @tables[Int(station)].restock(cups) }
 
@@ -234,6 +236,61 @@ pub spec fn Field.is_clear_behind(self, meters: Int) -> Bool {
   every runner in @runners {
     if runner.state is :running | :resting { runner.meters >= meters }
   }
+}
+
+// An aid team takes aboard those who are sitting from `from` up to `to`, and reports them. Returns
+// how many it took.
+pub fn Field.aid(edit self, from: Int, to: Int, seats: Int, now: Minute) -> Int {
+  proved require seats >= 0
+  claim 0 <= result <= seats and @aided() == (old self).aided() + result
+  claim @has_only_aided(old self, now)
+  claim every i, was in old @runners {
+    if was.state != @runners[i].state { was.state == :resting and from <= was.meters < to }
+  }
+
+  // It leaves someone only when it's full, of those who were nearer or else had a lower bib.
+  claim every left, runner in @runners {
+    if runner.state == :resting and from <= runner.meters < to {
+      result == seats and every i, was in old @runners {
+        if was.state != @runners[i].state {
+          was.meters < runner.meters or (was.meters == runner.meters and i < left)
+        }
+      }
+    }
+  }
+
+  var taken = 0
+  while taken < seats and @nearest_sitting(from, to) is some(i) {
+    @runners[i].state = :aided
+    @signals.push(Signal { runner: i, news: :withdrawal, due: now })
+    taken += 1
+  }
+
+  taken
+}
+
+// All that has changed is that teams have picked up and reported some who were sitting.
+pub spec fn Field.has_only_aided(self, before: Field, now: Minute) -> Bool {
+  identical(@tables, before.tables)
+    and @keeps_signals_of(before)
+    and @runners.size == before.runners.size
+    and every i, was in before.runners {
+      identical(@runners[i], was)
+        or (was.state == :resting
+          and identical(@runners[i], Runner { ..was, state: :aided })
+          and @signals.has(Signal { runner: i, news: :withdrawal, due: now }))
+    }
+}
+
+fn Field.nearest_sitting(self, from: Int, to: Int) -> Int? {
+  var nearest: Int? = none
+  for i, runner in @runners {
+    if not runner.sits_between(from, to) { continue }
+    if nearest is some(other) and @runners[other].meters <= runner.meters { continue }
+    nearest = i
+  }
+
+  nearest
 }
 
 pub fn Field.take_signals(edit self, now: Minute) -> List<Signal> {

@@ -65,3 +65,20 @@ test "the closing vehicle takes a runner only once it's past them, anywhere on t
   field.sweep(meters + 1, minute)
   expect field.runners[0].state == :picked_up and field.picked_up() == 1
 }
+
+test "a team takes those on its stretch nearest first, then by bib, while it has seats" {
+  (seats, bibs) = each((1, "4"), (2, "3 4"), (3, "3 4 5"), (4, "2 3 4 5"), (9, "2 3 4 5"))
+  lone = lone_runner()
+  runners = [5250, 5249, 5100, 5000, 5100, 4999].map(meters => Runner {
+    ..lone.runners[0],
+    state: :resting,
+    meters,
+  })
+
+  passing = Runner { ..lone.runners[0], state: :running, meters: 5001 }
+  gone = Runner { ..passing, state: :went_home }
+  var field = Field { ..lone, runners: runners + [passing, gone] }
+  expect field.aid(5000, 5250, seats, 600) == min(seats, 4) and field.aided() == min(seats, 4)
+  expect field.take_signals(600).map(it => "{it.runner + 1}").sorted().join(" ") == bibs
+  expect field.aid(5000, 5250, 4, 601) == 4 - min(seats, 4)
+}

@@ -2,7 +2,7 @@
 // and the director's orders, so it can be played again up to any minute.
 import random
 import ./clock { Minute, day_ends }
-import ./course { Mat, Station, Street, course_meters, finish_mat }
+import ./course { Mat, Station, Street, course_meters, finish_mat, mat_meters }
 import ./desk { Desk, Order }
 import ./field { Field, News, Signal, can_be_read }
 import ./fleet { Fleet, van_load }
@@ -10,6 +10,7 @@ import ./ledger { Ledger, Track }
 import ./runner { Runner }
 import ./start_list
 import ./survey { passage, survey }
+import ./teams { Search, seats }
 import ./waves { minutes_to_clear }
 import ./weather { Morning }
 
@@ -30,6 +31,14 @@ pub type Race {
   // The closing vehicle takes nobody whom it hasn't overtaken.
   claim every runner in @field.runners {
     if runner.state == :picked_up { runner.meters < @desk.closure.vehicle_meters }
+  }
+  // Each runner whom the teams have picked up has one seat, and nobody else has any.
+  claim @field.aided() == @desk.teams.searches.sum(search => search.aboard)
+  // A team that has a seat free has left nobody sitting where it has just ridden.
+  claim every search in @desk.teams.searches {
+    search.aboard == 4 or every runner in @field.runners {
+      not (runner.state == :resting and has_just_passed(search, runner.meters, @desk.now))
+    }
   }
   // Nobody is left in a pen once their wave has had time to clear the start.
   claim every runner in @field.runners {
@@ -60,14 +69,21 @@ pub type Race {
   }
   claim every method { @desk.can_follow(old @desk) and @plan == old @plan }
 
+// The place is on the search's leg, in the 250 meters that its team rode in the minute up to `now`.
+spec fn has_just_passed(search: Search, meters: Int, now: Minute) -> Bool {
+  mat_meters(search.leg) <= meters < mat_meters(search.leg + 1)
+    and now == search.sent + 10 + (meters - mat_meters(search.leg)) / 250 + 1
+    and now <= search.ends
+}
+
 spec fn is_true_of(track: Track, runner: Runner) -> Bool {
-  (not track.has_withdrawn or runner.state is :withdrawn | :picked_up) and every mat: Mat {
+  (not track.has_withdrawn or runner.state is :withdrawn | :picked_up | :aided) and every mat: Mat {
     if track.reads[mat] is not none { can_be_read(runner, mat) }
   }
 }
 
 spec fn is_up_to_date(track: Track, runner: Runner) -> Bool {
-  (runner.state != :picked_up or track.has_withdrawn) and every mat: Mat {
+  (runner.state is not :picked_up | :aided or track.has_withdrawn) and every mat: Mat {
     if runner.was_seen_by(mat) { track.reads[mat] is not none }
   }
 }
@@ -112,7 +128,7 @@ pub proof fn the_last_tally_is_exact(race: Race) {
   spec runners = race.field.runners
   claim race.desk.ledger.tally().finishers == runners.count(runner => runner.state == :finished)
   claim race.desk.ledger.tally().withdrawals
-    == runners.count(runner => runner.state is :withdrawn | :picked_up)
+    == runners.count(runner => runner.state is :withdrawn | :picked_up | :aided)
 }
 
 pub fn Race.new(plan: Plan, size: Size = start_list.field_size) -> Race {
@@ -163,7 +179,7 @@ pub fn Race.give(edit self, order: Order) -> Bool {
 }
 
 pub fn Race.run_until(edit self, minute: Minute) {
-  // Time alone holds no wave, sends no van, changes no gear and reopens no street.
+  // Time alone holds no wave, sends no van or team, changes no gear and reopens no street.
   claim @orders == old @orders and @desk.has_same_orders_as(old @desk)
 
   // The clock gets there unless the rehearsal ends first, and goes no further.
@@ -177,6 +193,9 @@ fn Race.run_a_minute(edit self) {
   @field.run_a_minute(minute, @desk.schedule, @plan.morning.celsius(minute))
   @desk.pass_a_minute(@plan.morning)
   @field.sweep(@desk.closure.vehicle_meters, minute)
+
+  // The teams come after the closing vehicle, which wins a tie.
+  ride_searches(edit @field, edit @desk)
   @vehicle_trail.push(@desk.closure.vehicle_meters)
   unload_vans(edit @field, @desk.fleet, @desk.now)
 
@@ -190,6 +209,15 @@ fn Race.run_a_minute(edit self) {
   }
 
   pass_on_news(edit @field, edit @desk, minute)
+}
+
+fn ride_searches(edit field: Field, edit desk: Desk) {
+  for i in 0..desk.teams.searches.size {
+    search = copy desk.teams.searches[i]
+    if not search.has_just_ridden(desk.now) { continue }
+    (from, to) = (search.meters_at(desk.now - 1), search.meters_at(desk.now))
+    desk.hear_team(i, field.aid(from, to, seats - search.aboard, desk.now - 1))
+  }
 }
 
 fn unload_vans(edit field: Field, fleet: Fleet, now: Minute) {

@@ -41,7 +41,8 @@ test "in the end the ledger agrees with what really happened" (
 
   expect tally.finishers == runners.count(runner => runner.state == :finished)
   if race.desk.closure.is_at_finish() {
-    expect tally.withdrawals == runners.count(runner => runner.state is :withdrawn | :picked_up)
+    expect tally.withdrawals
+      == runners.count(runner => runner.state is :withdrawn | :picked_up | :aided)
     expect tally.unaccounted <= runners.count(runner => runner.state == :went_home)
   }
 

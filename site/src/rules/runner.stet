@@ -10,9 +10,19 @@ const absent_share = 0.03
 const unread_share = 0.015
 const walking_speed = 80.0
 
-// A runner who is `resting` has dropped out, and sits by the road until the closing vehicle comes.
-// One who is `withdrawn` dropped out and told a marshal, and one who `went_home` told nobody.
-pub type State = absent | waiting | running | resting | finished | withdrawn | picked_up | went_home
+// A runner who is `resting` has dropped out, and sits by the road until they're `picked_up` by the
+// closing vehicle or `aided` by a team. One who is `withdrawn` dropped out and told a marshal, and
+// one who `went_home` told nobody.
+pub type State =
+  | absent
+  | waiting
+  | running
+  | resting
+  | finished
+  | withdrawn
+  | picked_up
+  | aided
+  | went_home
 
 type StartDelay = Int where 0 <= it < minutes_to_clear * 60
 
@@ -68,6 +78,10 @@ fn draw_exit(edit rng: random.Rng) -> Exit {
 
 pub fn Runner.is_on_the_road(self) -> Bool { @state is :running | :resting }
 
+pub fn Runner.sits_between(self, from: Int, to: Int) -> Bool {
+  @state == :resting and from <= @meters < to
+}
+
 pub spec fn Runner.has_crossed(self, mat: Mat) -> Bool {
   @state is not :absent | :waiting and mat_meters(mat) <= @meters
 }
@@ -76,11 +90,11 @@ pub spec fn Runner.was_seen_by(self, mat: Mat) -> Bool {
   @has_crossed(mat) and not @unread_mats.has(mat)
 }
 
-// Nobody goes backward, or comes back once they've stopped, and only the vehicle picks them up.
+// Nobody goes backward, or comes back once they've stopped, and running gets nobody picked up.
 pub spec fn Runner.has_run_on_from(self, was: Runner) -> Bool {
   identical(self, was)
     or (was.state is :waiting | :running
-      and @state is not :absent | :waiting | :picked_up
+      and @state is not :absent | :waiting | :picked_up | :aided
       and @meters >= was.meters
       and @unread_mats == was.unread_mats)
 }

@@ -23,6 +23,14 @@ pub fn Search.frees_team(self) -> Minute { @ends + transfer }
 
 pub fn Search.is_full(self) -> Bool { @aboard == seats }
 
+// Whether the team was riding in the minute that ended at `now`.
+pub fn Search.has_just_ridden(self, now: Minute) -> Bool { @starts() < now <= @ends }
+
+// Where the team is at a minute from when it starts until the search ends.
+pub fn Search.meters_at(self, minute: Minute) -> Int {
+  min(mat_meters(@leg) + meters_a_minute * (minute - @starts()), mat_meters(@leg + 1))
+}
+
 // The minutes from sending a team until it has ridden the whole leg.
 pub fn minutes_to_search(leg: Leg) -> Int {
   transfer + (mat_meters(leg + 1) - mat_meters(leg)).ceil_div(meters_a_minute)
@@ -94,6 +102,33 @@ pub fn Teams.send(edit self, leg: Leg, now: Minute) -> Bool {
   team = @free_team(now) else return false
   @searches.push(Search { team, leg, sent: now, ends: now + minutes_to_search(leg) })
   true
+}
+
+// The team on this search has picked up `count` runners, in the minute that ended at `now`.
+pub fn Teams.take_aboard(edit self, index: Int, count: Int, now: Minute) {
+  proved require 0 <= index < @searches.size
+    and @searches[index].has_just_ridden(now)
+    and 0 <= count <= seats - @searches[index].aboard
+
+  edit search = @searches[index]
+  search.aboard += count
+  if search.is_full() { search.ends = now }
+}
+
+// No search has been added or dropped, and none has changed its team, leg or time of sending.
+pub spec fn Teams.has_same_searches_as(self, before: Teams) -> Bool {
+  @searches.size == before.searches.size and @can_follow(before)
+}
+
+// No search is undone, and nobody gets off.
+pub spec fn Teams.can_follow(self, earlier: Teams) -> Bool {
+  @searches.size >= earlier.searches.size and every i, was in earlier.searches {
+    @searches[i].team == was.team
+      and @searches[i].leg == was.leg
+      and @searches[i].sent == was.sent
+      and @searches[i].aboard >= was.aboard
+      and @searches[i].ends <= was.ends
+  }
 }
 
 expect minutes_to_search(0) == 30 and minutes_to_search(7) == 30 and minutes_to_search(8) == 19

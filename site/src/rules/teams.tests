@@ -1,4 +1,11 @@
-import ./race { Plan, replay }
+import random
+import ./clock { day_ends, time_of_day }
+import ./closure { Gear }
+import ./course { Station, Street, leg_count }
+import ./ledger { Tally }
+import ./race { Given, Plan, Race, replay }
+import ./runner { Runner }
+import ./survey
 
 const hot = Plan { morning: :hot, seed: 1 }
 
@@ -26,4 +33,106 @@ test "a search is refused once the closing vehicle has driven the whole leg" {
   (minute, goes) = each((9 * 60 + 40, true), (9 * 60 + 41, false))
   var race = replay(hot, [], minute)
   expect race.give(:search(0)) == goes
+}
+
+fn searching(leg: Leg, minute: Minute) -> Race {
+  replay(hot, [Given { minute, order: :search(leg) }], minute)
+}
+
+// Runs the race, and lists each team's pickup as "bib at time".
+fn pickups_until(edit race: Race, end: Minute) -> List<Text> {
+  var pickups = List<Text>()
+  while race.desk.now < end {
+    states = race.truth().runners.map(runner => runner.state)
+    race.run_until(race.desk.now + 1)
+    for i, runner in race.truth().runners {
+      if runner.state != :aided or states[i] == :aided { continue }
+      expect race.desk.ledger.tracks[i].standing() == :withdrawn
+      pickups.push("{i + 1} at {time_of_day(race.desk.now)}")
+    }
+  }
+
+  pickups
+}
+
+test "a team stops when it's full, and is free 10 minutes later" {
+  var race = searching(3, 9 * 60 + 40)
+  expect pickups_until(edit race, 10 * 60 + 6)
+    == ["20 at 09:54", "2440 at 09:59", "1112 at 10:02", "1536 at 10:06"]
+  expect race.desk.ledger.tally()
+    == Tally { starters: 5818, finishers: 0, withdrawals: 20, unaccounted: 5798 }
+  expect race.desk.can_search(3)
+
+  expect pickups_until(edit race, 10 * 60 + 15).is_empty()
+  expect race.desk.teams.free_team(10 * 60 + 15) == 1
+  expect race.desk.teams.free_team(10 * 60 + 16) == 0
+}
+
+test "someone who sits down behind a team waits for the closing vehicle" {
+  var race = searching(3, 9 * 60 + 10)
+  expect pickups_until(edit race, 9 * 60 + 31) == ["20 at 09:24"]
+  expect survey.locate(race.desk, 1111) is :placed(_)
+  expect pickups_until(edit race, 9 * 60 + 35) == ["1112 at 09:32"]
+  expect race.truth().runners[2439].state == :running
+  expect pickups_until(edit race, 9 * 60 + 36).is_empty()
+  expect race.truth().runners[2439].state == :resting
+
+  expect pickups_until(edit race, 11 * 60 + 31).is_empty()
+  expect race.desk.teams.searches == [Search { team: 0, leg: 3, sent: 550, ends: 580, aboard: 2 }]
+  expect race.truth().runners[2439].state == :resting
+  race.run_until(11 * 60 + 32)
+  expect race.truth().runners[2439].state == :picked_up
+}
+
+test "the closing vehicle wins a tie" {
+  var early = searching(1, 9 * 60 + 46), late = searching(1, 9 * 60 + 47)
+  expect pickups_until(edit early, 10 * 60 + 20) == ["5763 at 10:10"]
+  expect early.truth().runners[5762].meters == 8288
+
+  late.run_until(10 * 60 + 10)
+  expect late.truth().runners[5762].state == :resting
+  late.run_until(10 * 60 + 11)
+  expect late.truth().runners[5762].state == :picked_up
+  late.run_until(10 * 60 + 20)
+  expect late.desk.teams.searches[0].aboard == 0 and late.truth().aided() == 0
+}
+
+// A day of searches, vans, gears and reopenings, given at random.
+fn busy_day(seed: Int) -> Race {
+  var rng = random.new(seed)
+  var race = Race(Plan { morning: :scorching, seed }, size: 4000)
+  while not race.is_over() {
+    _ = race.give(match rng.below(40) {
+      0 => :change_gear(Gear.all[rng.below(4)])
+      1..=3 => :send_van(Station.all[rng.below(Station.all.size)])
+      4..=9 => :reopen(Street.all[rng.below(Street.all.size)])
+      else => :search(rng.below(leg_count))
+    })
+
+    race.run_until(race.desk.now + rng.below(4))
+  }
+
+  race
+}
+
+fn is_the_same_but_for_aid(runner: Runner, unaided: Runner) -> Bool {
+  if runner.state != :aided { return runner == unaided }
+  unaided.state is :resting | :picked_up and runner.meters == unaided.meters
+}
+
+test "searches change nobody's finish, no table's water and no street's offer" {
+  set_time_limit(120s)
+  race = busy_day(each(1..=4))
+  others = race.orders.filter(given => given.order is not :search(_))
+  plain = replay(race.plan, others, race.desk.now, size: 4000)
+  expect race.truth().aided() >= 10 and plain.orders == others
+
+  expect race.truth().tables == plain.truth().tables
+  expect race.vehicle_trail == plain.vehicle_trail and race.desk.closure == plain.desk.closure
+  for i, runner in race.truth().runners {
+    expect is_the_same_but_for_aid(runner, plain.truth().runners[i])
+    expect race.desk.ledger.tracks[i].reads == plain.desk.ledger.tracks[i].reads
+  }
+
+  expect replay(race.plan, race.orders, race.desk.now, size: 4000) == race
 }
