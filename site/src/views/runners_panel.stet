@@ -5,6 +5,7 @@ import ../rehearsal
 import ../rules/bibs { bib_of, name_of, runner_with }
 import ../rules/clock { exact_time, span, time_of_day }
 import ../rules/course { Mat, finish_mat, kilometers, mat_label }
+import ../rules/marks { Mark, mark_of }
 import ../rules/survey { locate, passage }
 
 var typed_bib = ""
@@ -41,12 +42,26 @@ view RunnerCard(runner: Int) {
       {name_of(runner)} <small class="wave-name wave-{@wave.name}">"{@wave.label} wave"</small>
     </h3>
     <p class="standing">{standing(runner)}</p>
+    if locate(rehearsal.desk, runner) is :missing(missing)
+        and mark_of(rehearsal.desk, missing) is some(mark) {
+      <p class="marked"><MarkName mark={mark}/></p>
+    }
     <dl>
       for mat in 0..=finish_mat {
         <div><dt>{mat_label(mat)}</dt><Split runner={runner} mat={mat}/></div>
       }
     </dl>
   </article>
+}
+
+view MarkName(mark: Mark) {
+  <strong
+    class="mark"
+    class.tone-caution={mark == :likely_stopped}
+    class.tone-trouble={mark == :not_found}
+  >
+    {mark.label}
+  </strong>
 }
 
 fn standing(runner: Int) -> Text {
@@ -72,7 +87,7 @@ view Split(runner: Int, mat: Mat) {
   }
 }
 
-data Row { bib: Int, name: Text, mat: Mat, overdue: Int }
+data Row { bib: Int, name: Text, mat: Mat, overdue: Int, mark: Mark? }
 Row is fields.Fields
 
 view MissingList() {
@@ -81,13 +96,15 @@ view MissingList() {
     name: name_of(missing.runner),
     mat: missing.mat,
     overdue: rehearsal.now - missing.due,
+    mark: mark_of(rehearsal.desk, missing),
   })
 
   live columns = [
     data_table.column("bib", "Bib"),
-    data_table.column("name", "Name"),
+    data_table.column("name", "Name", cell_class: "wrap"),
     data_table.column("mat", "Missing at"),
     data_table.column("overdue", "Overdue"),
+    data_table.column("mark", "Mark", cell_class: "wrap"),
   ]
   live table = data_table.table(@rows, row => "{row.bib}", @columns, default_sort: "-overdue")
 
@@ -109,6 +126,7 @@ view MissingList() {
         </button>
         "name" => "{row.name}"
         "mat" => "{mat_label(row.mat)}"
+        "mark" => if row.mark is some(mark) { <MarkName mark={mark}/> }
         else => "{span(row.overdue)}"
       }
     }

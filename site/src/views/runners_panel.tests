@@ -1,5 +1,5 @@
 import test_tabs { BrowserTab, css }
-import ../helpers { open_at, open_console, race_at, run_to, text_of }
+import ../helpers { open_at, open_console, open_saved, race_at, run_to, text_of }
 import ../rules/race { Plan, Race }
 import ../rules/runner { Runner, State }
 import ../rules/weather { Morning }
@@ -23,7 +23,7 @@ test "a runner whom a mat missed is listed there, until the next mat sees them" 
   expect splits(tab)[1..3] == ["missing", "–"] and tab.count(css(".followed")) == 0
   due = text_of(tab, ".standing").cut_last(':').1?.to_int() else 0
   expect tab.texts(css("tr:has([aria-label='Follow bib {bib}']) td"))
-    == ["{bib}", name_of(bib - 1), "5 km", "{32 - due} min"]
+    == ["{bib}", name_of(bib - 1), "5 km", "{32 - due} min", ""]
   listed = tab.count(css(".missing-list .link"))
   expect text_of(tab, ".tally .missing") == "{listed} missing"
 
@@ -74,7 +74,7 @@ test "late in the race, each runner in the list is missing at the mat after the 
 fn missing_rows(tab: BrowserTab) -> List<(Int, Text)> {
   var rows = List<(Int, Text)>()
   loop {
-    for cells in tab.texts(css(".missing-list td")).chunks(4) {
+    for cells in tab.texts(css(".missing-list td")).chunks(5) {
       rows.push((cells[0].to_int() else panic("no bib"), cells[2]))
     }
 
@@ -127,4 +127,40 @@ test "the list's hint gives every reason for which someone in it is really missi
 
   expect reasons.size >= 2
   for reason in reasons { expect tab.has_text(css(".hint"), reason) }
+}
+
+fn mark_in_list(tab: BrowserTab, bib: Int) -> Text {
+  text_of(tab, "tr:has([aria-label='Follow bib {bib}']) td:last-child")
+}
+
+test "the list and the card show the same mark" {
+  set_time_limit(120s)
+  (minute, mark) =
+    each((627, ""), (628, "Likely stopped"), (657, "Likely stopped"), (658, "Not found"))
+  search = `{"minute": 628, "order": {"search": 2}}`
+  tab = open_saved("\{\"minute\": {minute}, \"orders\": [{search}]\}")
+  tab.click("Runners")
+  tab.click("Follow bib 2137")
+  expect text_of(tab, ".standing") == "Missing at 15 km, where they were due at 09:43"
+  expect text_of(tab, "article .mark") == mark and mark_in_list(tab, 2137) == mark
+}
+
+test "the list sorts by mark either way, with the unmarked last" {
+  set_time_limit(120s)
+  tab = open_saved(`{"minute": 658, "orders": [{"minute": 628, "order": {"search": 2}}]}`)
+  tab.click("Runners")
+  for first_two in [["Likely stopped", "Not found"], ["Not found", "Likely stopped"]] {
+    tab.click("Mark")
+    var runs = List<Text>()
+    loop {
+      for mark in tab.texts(css(".missing-list td:last-child")) {
+        if runs.last() != mark { runs.push(mark) }
+      }
+
+      if tab.is_disabled("Next page") { break }
+      tab.click("Next page")
+    }
+
+    expect runs == [first_two[0], first_two[1], ""]
+  }
 }
