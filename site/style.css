@@ -13,6 +13,7 @@
   --trouble: #ff6b6b;
   --caution: #fbbf24;
   --clear: #4ade9b;
+  --aid: #d8a8ff;
 }
 
 body { margin: 0; background: #0b1119; font-variant-numeric: tabular-nums }
@@ -55,6 +56,9 @@ strong[class*="tone-"] { color: var(--tone) }
 .compact :is(th, td) { height: auto; padding: 0.3rem 0.5rem; vertical-align: middle }
 .compact, .compact tr { --background: var(--panel); --row-background: var(--panel) }
 
+.legs :is(th, td):first-child { text-align: start }
+.legs td { padding-block: 0.1rem }
+
 .wave-name { color: var(--wave) }
 .button-pair { display: inline-flex; gap: 0.4rem }
 .choices { display: flex; width: 100% }
@@ -66,4 +70,10 @@ strong[class*="tone-"] { color: var(--tone) }
   .console { display: flex; flex-direction: column; padding: 0.5rem }
   .course, .desk { display: contents }
   .course > section { order: 1 }
+}
+
+/* On a phone these two tables wrap their words, so that their last columns stay in view. */
+@media (max-width: 32rem) {
+  :is(.legs, .missing-list) :is(th, td) { padding-inline: 0.2rem }
+  :is(.legs, .missing-list) th, :is(.legs, .missing-list) th *, .missing-list td:is(:nth-child(2), :last-child) { white-space: normal; line-height: 1.2 }
 }

@@ -1,4 +1,4 @@
-.lookup { display: flex; align-items: center; gap: 0.75rem; margin: 0 0.5rem; white-space: nowrap }
+.lookup { display: flex; align-items: center; gap: 0.75rem; margin: 0.9rem 0.5rem 0; white-space: nowrap }
 .lookup input { flex: 1; min-width: 0 }
 
 article { margin: 0.6rem 0.5rem; padding: 0.6rem 0.75rem; border: 1px solid var(--border); border-radius: var(--radius) }

@@ -1,6 +1,7 @@
-// Who is missing, and what the mats know of any one runner.
+// The aid teams, who is missing, and what the mats know of any one runner.
 import fields
 import extra/data_table
+import ./aid_teams { AidTeams }
 import ../rehearsal
 import ../rules/bibs { bib_of, name_of, runner_with }
 import ../rules/clock { exact_time, span, time_of_day }
@@ -14,6 +15,7 @@ var typed_bib = ""
 pub live followed = runner_with(@typed_bib, rehearsal.desk.entries.size)
 
 pub view RunnersPanel() {
+  <AidTeams/>
   <label class="lookup">
     "Follow a bib"
     <input
@@ -101,10 +103,10 @@ view MissingList() {
 
   live columns = [
     data_table.column("bib", "Bib"),
-    data_table.column("name", "Name", cell_class: "wrap"),
+    data_table.column("name", "Name"),
     data_table.column("mat", "Missing at"),
     data_table.column("overdue", "Overdue"),
-    data_table.column("mark", "Mark", cell_class: "wrap"),
+    data_table.column("mark", "Mark"),
   ]
   live table = data_table.table(@rows, row => "{row.bib}", @columns, default_sort: "-overdue")
 
