@@ -16,6 +16,11 @@ path { fill: none; stroke-linejoin: round }
 .closing-vehicle path { stroke: white; stroke-width: 3.5 }
 .closing-vehicle text { fill: var(--heat); font-size: 12px; text-anchor: middle }
 
+.aid-team rect { fill: var(--aid); stroke: #0a0f16; stroke-width: 2 }
+.aid-team text { fill: #0a0f16; font-size: 14px; font-weight: 700; text-anchor: middle; dominant-baseline: central }
+.on-its-way rect { fill: #0a0f16; stroke: var(--aid) }
+.on-its-way text { fill: var(--aid) }
+
 .followed circle { fill: white; stroke: #0a0f16; stroke-width: 3 }
 .followed text { fill: white; stroke: #0a0f16; stroke-width: 4; paint-order: stroke; font-size: 14px; font-weight: 700; text-anchor: middle }
 
@@ -26,6 +31,7 @@ path { fill: none; stroke-linejoin: round }
 .legend .key-mat::before { width: 2px; border-radius: 0; background: white }
 .key-table::before { border: 2px solid var(--water) }
 .key-vehicle::before { background: #f4701f }
+.legend .key-team::before { border-radius: 3px; background: var(--aid) }
 
 @media (max-width: 68rem), (max-height: 36rem) {
   .map { flex: none; aspect-ratio: 1000 / 560 }
@@ -33,5 +39,6 @@ path { fill: none; stroke-linejoin: round }
 
 @media (max-width: 40rem) {
   .map { aspect-ratio: 1000 / 720 }
+  .aid-team rect, .aid-team text { scale: 2 }
   .legend { display: grid; grid-template-columns: auto auto; gap: 0 0.6rem; font-size: 0.7rem }
 }

@@ -8,6 +8,7 @@ import ../rehearsal
 import ../rules/bibs { bib_of }
 import ../rules/course { Street }
 import ../rules/survey { Placed, locate }
+import ../rules/teams { Search }
 import ../rules/waves { Wave }
 
 const runners_a_dot = 3
@@ -26,6 +27,9 @@ pub view CourseMap() {
         <Mats/>
         <Water/>
         <ClosingVehicle/>
+        for i, search in rehearsal.desk.teams.searches key i {
+          if not search.has_ended(rehearsal.now) { <AidTeam search={search}/> }
+        }
         if runners_panel.followed is some(runner) { <Followed runner={runner}/> }
       </svg>
     </Zoomable>
@@ -34,6 +38,7 @@ pub view CourseMap() {
       <li class="key-mat">"Timing mat"</li>
       <li class="key-table">"Water table"</li>
       <li class="key-vehicle">"Closing vehicle"</li>
+      <li class="key-team">"Aid team"</li>
     </ul>
   </div>
 }
@@ -67,6 +72,21 @@ view ClosingVehicle() {
     <circle r="10"/>
     <path d="M-5 0H5"/>
     if not @is_rolling { <text y="-24">"Closing vehicle"</text> }
+  </g>
+}
+
+// Until a team reaches its leg, it's drawn hollow at the first mat.
+view AidTeam(search: Search) {
+  live from = F64(search.meters_at(max(rehearsal.now, search.starts())))
+  live to = F64(search.meters_at(max(rehearsal.now + 1, search.starts())))
+
+  <g
+    class="aid-team"
+    class.on-its-way={rehearsal.now < search.starts()}
+    transform={on_course(@from + (@to - @from) * rehearsal.part_minute).translation()}
+  >
+    <rect x="-10" y="-10" width="20" height="20" rx="5"/>
+    <text>"{search.team + 1}"</text>
   </g>
 }
 

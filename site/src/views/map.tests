@@ -1,5 +1,5 @@
 import test_tabs { css }
-import ../helpers { attribute_of, open_console, race_at, run_to }
+import ../helpers { attribute_of, open_console, race_at, run_to, text_of }
 
 with test_tabs
 
@@ -35,4 +35,28 @@ test "the dots, a followed runner and the closing vehicle are drawn where they a
   tab.type("Follow a bib", "1000")
   followed = read_translation(attribute_of(tab, ".followed", "transform"))
   expect followed.distance_to(on_course(F64(runners[999].meters))) < 15.0
+}
+
+test "a team is drawn from when it's sent until its search ends, where it has ridden to" {
+  set_time_limit(120s)
+  tab = open_console()
+  tab.click("Runners")
+  expect tab.count(css(".aid-team")) == 0
+  tab.click("Search 40 km–Finish")
+  tab.click("Search 5–10 km")
+  expect text_of(tab, ".aid-team.on-its-way") == "1 | 2"
+
+  // A frame may have carried the clock a part of a minute further.
+  for (time, first, second) in [("07:55", 40_000, 5000), ("08:04", 41_000, 6000)] {
+    run_to(tab, time)
+    for (team, meters) in [("1", first), ("2", second)] {
+      place = tab.attribute(css(".aid-team", text: team), "transform") else panic("no team {team}")
+      expect read_translation(place).distance_to(on_course(F64(meters))) < 15.0
+    }
+  }
+
+  run_to(tab, "08:08")
+  expect text_of(tab, ".aid-team") == "1 | 2" and tab.count(css(".on-its-way")) == 0
+  run_to(tab, "08:09")
+  expect text_of(tab, ".aid-team") == "2"
 }
