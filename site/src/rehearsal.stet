@@ -46,14 +46,20 @@ pub live crowd = survey(@race.desk)
 pub live outlooks = outlook.outlooks(@race.desk)
 
 // The briefing takes the advice's place on the screen, so there's none to take or pass over.
-pub live advice: List<Advice> = if @has_begun { advise(@race.desk, @outlooks) } else { [] }
+pub live advice: List<Advice> = if @has_begun {
+  advise(@race.desk, @outlooks, @crowd.missing)
+} else {
+  []
+}
+
 live has_new_advice = @advice.any(it => not @passed_over.has(it.order()))
 
 pub fn give(order: Order) {
   if not @race.give(order) { return }
 
-  // Where the next van should go is a new question.
+  // Where the next van or team should go is a new question.
   if order is :send_van(_) { @passed_over.retain(other => other is not :send_van(_)) }
+  if order is :search(_) { @passed_over.retain(other => other is not :search(_)) }
   if @clock == :waiting and not @has_new_advice { @clock = :running }
 }
 

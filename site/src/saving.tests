@@ -51,7 +51,10 @@ fn reopen_as(saved: Saved) -> BrowserTab { open_saved(json.encode(saved)) }
 test "a director who has emptied the depot is told so" {
   set_time_limit(120s)
   orders = List.filled_by(20, i => Given { minute: 470 + i * 10, order: :send_van(:guildhall) })
-  tab = reopen_as(Saved { orders: orders + reopenings(660), minute: 660 })
+
+  // With every team out, no search is advised either.
+  searches = List.filled_by(3, i => Given { minute: 660, order: :search(3 + i) })
+  tab = reopen_as(Saved { orders: orders + reopenings(660) + searches, minute: 660 })
   expect text_of(tab, ".reason") == "Water is short, and the depot is empty."
 }
 

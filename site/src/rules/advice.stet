@@ -1,22 +1,28 @@
 // The decisions that the console puts in front of the director.
 import ./clock { Minute }
-import ./course { Station, Street }
+import ./course { Leg, Station, Street, leg_count }
 import ./desk { Desk, Order }
+import ./marks { likely_stopped }
 import ./outlook { Outlook }
+import ./survey { Missing }
 
 // A smaller shortage is within the estimate's error, and isn't worth a van.
 const least_cups_to_save = 25
 
-pub type Advice = send_van(station: Station, dry_at: Minute) | reopen(Street)
+pub type Advice =
+  | send_van(station: Station, dry_at: Minute)
+  | reopen(Street)
+  | search(leg: Leg, stopped: Int)
 
 pub fn Advice.order(self) -> Order {
   match self {
     :send_van(station, _) => :send_van(station)
     :reopen(street) => :reopen(street)
+    :search(leg, _) => :search(leg)
   }
 }
 
-pub fn advise(desk: Desk, outlooks: [Outlook]) -> List<Advice> {
+pub fn advise(desk: Desk, outlooks: [Outlook], missing: [Missing]) -> List<Advice> {
   claim every street: Street {
     result.has(:reopen(street)) == desk.closure.offered().has(street)
   }
@@ -24,13 +30,43 @@ pub fn advise(desk: Desk, outlooks: [Outlook]) -> List<Advice> {
   // Nothing is advised that the desk would refuse.
   claim every it in result { desk.allows(it.order()) }
 
+  // A search comes last, and is advised whenever a team could go to someone who has likely stopped.
+  claim every i, it in result { it is not :search(_, _) or i == result.size - 1 }
+  claim match result.last() {
+    some(:search(leg, stopped)) => is_neediest(desk, missing, leg, stopped)
+    else => every leg: Leg {
+      not desk.allows(:search(leg)) or likely_stopped(desk, missing, leg) == 0
+    }
+  }
+
   var advice = List<Advice>()
   if neediest_table(desk, outlooks) is some((station, dry_at)) {
     advice.push(:send_van(station, dry_at))
   }
 
   for street in desk.closure.offered() { advice.push(:reopen(street)) }
+  if neediest_leg(desk, missing) is some((leg, stopped)) { advice.push(:search(leg, stopped)) }
   advice
+}
+
+// No leg that a team could be sent to has more who have likely stopped, and no earlier one as many.
+spec fn is_neediest(desk: Desk, missing: [Missing], leg: Leg, stopped: Int) -> Bool {
+  stopped > 0 and stopped == likely_stopped(desk, missing, leg) and every other: Leg {
+    if desk.allows(:search(other)) {
+      likely_stopped(desk, missing, other) <= (if other < leg { stopped - 1 } else { stopped })
+    }
+  }
+}
+
+fn neediest_leg(desk: Desk, missing: [Missing]) -> (Leg, Int)? {
+  var neediest: (Leg, Int)? = none
+  for leg in 0..leg_count {
+    if not desk.can_search(leg) { continue }
+    stopped = likely_stopped(desk, missing, leg)
+    if stopped > (neediest?.1 else 0) { neediest = some((leg, stopped)) }
+  }
+
+  neediest
 }
 
 // Of the tables that a van can still help, the one that it has to leave soonest for.

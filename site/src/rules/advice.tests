@@ -1,13 +1,16 @@
-import ./helpers { desk_of }
+import ./helpers { desk_of, wait_until }
+import ./marks { mark_of }
 import ./outlook { outlooks }
 import ./race { Plan, Race }
-import ./survey { survey }
+import ./survey { locate, survey }
 import ./weather { Morning }
+
+fn advice_at(desk: Desk) -> List<Advice> { advise(desk, outlooks(desk), survey(desk).missing) }
 
 // Takes all of the console's advice, and looks for more every minute.
 fn follow_advice(edit race: Race) {
   while not race.is_over() {
-    if advise(race.desk, outlooks(race.desk)).first() is some(advice) {
+    if advice_at(race.desk).first() is some(advice) {
       expect race.give(advice.order())
     } else {
       race.run_until(race.desk.now + 1)
@@ -36,18 +39,17 @@ test "on a hot morning the vans can't keep up unless a wave is held" {
 
 test "nothing is advised before the warning, or while every van is out" {
   var race = Race(Plan { morning: :hot, seed: 1 })
-  expect advise(race.desk, outlooks(race.desk)).is_empty()
+  expect advice_at(race.desk).is_empty()
 
   race.run_until(490)
 
   // The Chapel needs a second load before the Tannery needs its first.
   for station in [Station.ropery, Station.chapel, Station.chapel] {
-    expect advise(race.desk, outlooks(race.desk)).map(advice => advice.order())
-      == [:send_van(station)]
+    expect advice_at(race.desk).map(advice => advice.order()) == [:send_van(station)]
     expect race.give(:send_van(station))
   }
 
-  expect advise(race.desk, outlooks(race.desk)).is_empty()
+  expect advice_at(race.desk).is_empty()
 }
 
 test "no estimate or advice changes when tables radio that they're dry" {
@@ -58,7 +60,7 @@ test "no estimate or advice changes when tables radio that they're dry" {
   alarmed.hear_tables(Station.all.list())
 
   expect outlooks(silent) == outlooks(alarmed) and survey(silent) == survey(alarmed)
-  expect advise(silent, outlooks(silent)) == advise(alarmed, outlooks(alarmed))
+  expect advice_at(silent) == advice_at(alarmed)
 }
 
 fn short_at(station: Station, dry_at: Minute, cups: Int = 500) -> Outlook {
@@ -76,10 +78,54 @@ fn short_at(station: Station, dry_at: Minute, cups: Int = 500) -> Outlook {
 test "a van is advised for the table that it has to leave soonest for, if it saves 25 cups" {
   // The Guildhall is 10 minutes from the depot, and the Observatory is 32.
   guildhall = short_at(:guildhall, 600)
-  expect advise(desk_of(0), [guildhall, short_at(:observatory, 621)])
+  expect advise(desk_of(0), [guildhall, short_at(:observatory, 621)], [])
     == [:send_van(:observatory, 621)]
-  expect advise(desk_of(0), [short_at(:observatory, 623), guildhall])
+  expect advise(desk_of(0), [short_at(:observatory, 623), guildhall], [])
     == [:send_van(:guildhall, 600)]
-  expect advise(desk_of(0), [short_at(:chapel, 600, cups: 24)]).is_empty()
-  expect advise(desk_of(0), [short_at(:chapel, 600, cups: 25)]).size == 1
+  expect advise(desk_of(0), [short_at(:chapel, 600, cups: 24)], []).is_empty()
+  expect advise(desk_of(0), [short_at(:chapel, 600, cups: 25)], []).size == 1
+}
+
+fn searches_advised(desk: Desk) -> List<Advice> {
+  advice_at(desk).filter(advice => advice is :search(_, _))
+}
+
+fn is_likely_stopped(desk: Desk, bib: Int) -> Bool {
+  locate(desk, bib - 1) is :missing(missing) and mark_of(desk, missing) == :likely_stopped
+}
+
+test "a search is advised from the marks alone, and only where a team can go" {
+  var race = Race(Plan { morning: :hot, seed: 1 })
+  race.run_until(9 * 60 + 13)
+  expect searches_advised(race.desk).is_empty()
+  race.run_until(9 * 60 + 14)
+  expect is_likely_stopped(race.desk, 952) and race.truth().runners[951].state == :running
+  expect searches_advised(race.desk) == [:search(0, 1)]
+  race.run_until(9 * 60 + 28)
+  expect not is_likely_stopped(race.desk, 952) and searches_advised(race.desk).is_empty()
+
+  race.run_until(10 * 60 + 6)
+  expect is_likely_stopped(race.desk, 4529)
+    and locate(race.desk, 4528) is :missing(Missing { mat: 1, .. })
+  expect searches_advised(race.desk).is_empty()
+  race.run_until(10 * 60 + 7)
+  expect searches_advised(race.desk) == [:search(3, 1)]
+  race.run_until(10 * 60 + 34)
+  expect advice_at(race.desk).size > 1 and advice_at(race.desk).last() == :search(3, 3)
+}
+
+test "teams are advised for the legs with the most, the earlier first, until they're all out" {
+  last_mats: List<Leg> = [5, 1, 8, 8, 5, 0, 8]
+  var desk = desk_of(last_mats.size)
+  expect desk.obey(:change_gear(:hold))
+  for runner, mat in last_mats { desk.hear_read(runner, mat, 480 * 60) }
+  wait_until(edit desk, 600)
+
+  for advice in [Advice.search(8, 3), Advice.search(5, 2), Advice.search(0, 1)] {
+    expect searches_advised(desk) == [advice] and desk.obey(advice.order())
+  }
+
+  expect searches_advised(desk).is_empty()
+  wait_until(edit desk, 629)
+  expect searches_advised(desk) == [:search(1, 1)]
 }

@@ -12,6 +12,7 @@ li p { flex: 1; margin: 0; color: var(--muted-foreground); font-size: 0.85rem; l
 li strong { display: block; color: var(--tone); font-size: 1rem }
 li button { flex: none }
 
+.search { --tone: var(--aid) }
 .heat-warning { --tone: var(--heat) }
 .heat-warning button { border: 1px solid var(--heat) }
 .quiet { flex: 1; flex-direction: column; justify-content: center; gap: 0.1rem; color: var(--foreground) }

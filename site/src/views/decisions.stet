@@ -4,7 +4,7 @@ import ./desk_tabs
 import ./water_status { status_of }
 import ../rehearsal { Habit }
 import ../rules/clock { Minute, time_of_day }
-import ../rules/course { Station, Street }
+import ../rules/course { Leg, Station, Street, leg_label }
 import ../rules/fleet { van_count }
 import ../rules/waves { Wave }
 
@@ -40,6 +40,7 @@ pub view Decisions() {
         match advice {
           :send_van(station, dry_at) => <VanAdvice station={station} dry_at={dry_at}/>
           :reopen(street) => <StreetAdvice street={street}/>
+          :search(leg, stopped) => <SearchAdvice leg={leg} stopped={stopped}/>
         }
       }
       if rehearsal.advice.is_empty() {
@@ -90,6 +91,17 @@ view StreetAdvice(street: Street) {
       "It's clear, and promised by {time_of_day(street.promised)}."
     </p>
     <button class="primary" on.click={rehearsal.give(:reopen(street))}>"Reopen street"</button>
+  </li>
+}
+
+view SearchAdvice(leg: Leg, stopped: Int) {
+  <li class="advice search">
+    <Icon name={icons.ambulance}/>
+    <p>
+      <strong>"Search {leg_label(leg)}"</strong>
+      "{stopped.with_noun("runner has", "runners have")} likely stopped there."
+    </p>
+    <button class="primary" on.click={rehearsal.give(:search(leg))}>"Send team"</button>
   </li>
 }
 

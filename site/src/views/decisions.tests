@@ -1,5 +1,5 @@
 import test_tabs { BrowserTab, css, open_tab, wait }
-import ../helpers { clock, open_saved, run_to, text_of }
+import ../helpers { clock, open_at, open_saved, run_to, text_of }
 
 with test_tabs
 
@@ -10,6 +10,14 @@ fn begin(morning: Str) -> BrowserTab {
   tab.click("20 min/s")
   tab.click("Begin the rehearsal")
   tab
+}
+
+// Waits for the clock to stop for a search and nothing else, and runs it past that.
+fn pass_over_search(tab: BrowserTab, time: Str, leg: Str) {
+  wait(10s)
+  expect clock(tab) == time and tab.is_visible("The clock is waiting for you")
+  expect text_of(tab, ".advice strong") == "Search {leg}"
+  tab.click("Run")
 }
 
 test "the heat warning pauses the clock, which stays paused while vans are sent" {
@@ -31,6 +39,7 @@ test "the heat warning pauses the clock, which stays paused while vans are sent"
 test "the clock waits at each decision, and goes on once it's made" {
   set_time_limit(120s)
   tab = begin("Mild")
+  pass_over_search(tab, "09:13", "Start–5 km")
   wait(10s)
   expect clock(tab) == "09:27" and tab.is_visible("The clock is waiting for you")
   expect text_of(tab, ".advice strong") == "Harbor Parade can reopen"
@@ -38,14 +47,18 @@ test "the clock waits at each decision, and goes on once it's made" {
   tab.click("Reopen street")
   expect text_of(tab, ".reason") == "Nothing needs you. The water should last."
   expect text_of(tab, ".coming") == "Ropewalk will be clear at 10:08."
+  pass_over_search(tab, "09:52", "10–15 km")
+  pass_over_search(tab, "10:06", "15–20 km")
   wait(5s)
-  expect clock(tab) == "10:08" and text_of(tab, ".advice strong") == "Ropewalk can reopen"
+  expect clock(tab) == "10:08"
+  expect text_of(tab, ".advice strong") == "Ropewalk can reopen | Search 15–20 km"
 
   // Advice that's passed over stays on offer, but doesn't stop the clock again.
   tab.click("Run")
   wait(5s)
   expect clock(tab) == "10:54"
-  expect text_of(tab, ".advice strong") == "Ropewalk can reopen | Chapel Hill can reopen"
+  expect text_of(tab, ".advice strong")
+    == "Ropewalk can reopen | Chapel Hill can reopen | Search 15–20 km"
 }
 
 test "the console can be left to decide" {
@@ -71,6 +84,7 @@ test "a street that was passed over doesn't keep the clock waiting once a van is
   wait(2s)
   for _ in 0..3 { tab.click("Send van") }
   tab.click("Run")
+  pass_over_search(tab, "09:14", "Start–5 km")
   wait(5s)
   expect clock(tab) == "09:24"
   for _ in 0..2 { tab.click("Send van") }
@@ -86,11 +100,13 @@ test "a street that was passed over doesn't keep the clock waiting once a van is
 test "after starting over, advice that was passed over stops the clock again" {
   set_time_limit(120s)
   tab = begin("Mild")
+  pass_over_search(tab, "09:13", "Start–5 km")
   wait(10s)
   tab.click("Run")
   tab.click("Start over")
   tab.click(css("dialog button", text: "Start over"))
   tab.click("Begin the rehearsal")
+  pass_over_search(tab, "09:13", "Start–5 km")
   wait(10s)
   expect clock(tab) == "09:27"
 }
@@ -98,6 +114,7 @@ test "after starting over, advice that was passed over stops the clock again" {
 test "a clock that's waiting goes on when the console is left to decide" {
   set_time_limit(120s)
   tab = begin("Mild")
+  pass_over_search(tab, "09:13", "Start–5 km")
   wait(10s)
   expect tab.is_visible("The clock is waiting for you")
   tab.type("When there's a decision", "Decide for me")
@@ -137,4 +154,50 @@ test "only advice that's on the screen can be taken" {
   shown = tab.count(css(".advice"))
   tab.press("a")
   expect tab.count(css(".vans .out")) == shown
+}
+
+test "a clock that waits for a search goes on once the team is sent, by hand or not" {
+  set_time_limit(120s)
+  tab = begin("Mild")
+  wait(10s)
+  expect clock(tab) == "09:13"
+    and tab.has_text(css(".advice"), "1 runner has likely stopped there.")
+  match each("button", "key", "habit") {
+    "button" => tab.click("Send team")
+    "key" => tab.press("a")
+    else => tab.type("When there's a decision", "Decide for me")
+  }
+
+  expect tab.is_visible("Pause") and tab.count(css(".advice")) == 0
+  tab.click("Log")
+  expect text_of(tab, ".log .minute, .log .order")
+    == "09:13 | Sent an aid team to search Start–5 km"
+}
+
+test "the console sends a team in the minute that it's advised, when it's left to decide" {
+  set_time_limit(120s)
+  tab = open_saved(`{"plan": {"morning": "mild", "seed": 1}, "minute": 545}`)
+  tab.type("When there's a decision", "Decide for me")
+  run_to(tab, "09:20")
+  tab.click("Log")
+  expect text_of(tab, ".log .minute, .log .order")
+    == "09:13 | Sent an aid team to search Start–5 km"
+}
+
+test "a search that was passed over stops the clock again once a team has gone elsewhere" {
+  set_time_limit(120s)
+  tab = begin("Mild")
+  pass_over_search(tab, "09:13", "Start–5 km")
+  tab.click("Runners")
+  tab.click("Search 40 km–Finish")
+  pass_over_search(tab, "09:14", "Start–5 km")
+}
+
+test "a search is advised after the vans and streets, and says for how many" {
+  set_time_limit(120s)
+  tab = open_at(10 * 60 + 34)
+  expect tab.texts(css(".advice button"))
+    == ["Send van", "Reopen street", "Reopen street", "Send team"]
+  expect text_of(tab, ".advice:last-child p")
+    == "Search 15–20 km 3 runners have likely stopped there."
 }

@@ -102,7 +102,9 @@ test "each button reopens its own street, when several are on offer" {
   tab.click("Streets")
   tab.click("Reopen Chapel Hill")
   expect curbs(tab, "open") == [Street.chapel]
-  tab.click(css(".advice:last-child button"))
+
+  // The last advice is a search.
+  tab.click(css(".advice:nth-last-child(2) button"))
   expect curbs(tab, "open") == [Street.ropewalk, Street.chapel]
     and curbs(tab, "offered") == [Street.harbor]
 }
