@@ -8,13 +8,19 @@ import ../rules/course { Leg, Station, Street, leg_label }
 import ../rules/fleet { van_count }
 import ../rules/waves { Wave }
 
+// How many items the box has room for, until it's opened out.
+const items_in_view = 2
+
 pub view Decisions() {
+  var shows_all = false
   live is_warned =
     rehearsal.desk.forecast != :mild and not rehearsal.desk.schedule.has_gone(:gold, rehearsal.now)
+  live more = rehearsal.advice.size + (if @is_warned { 1 } else { 0 }) - items_in_view
 
   <section
     class="decisions"
     class.pressing={not rehearsal.advice.is_empty()}
+    class.opened-out={@shows_all and @more > 0}
     aria-label="Decisions"
     tabindex="-1"
   >
@@ -50,6 +56,15 @@ pub view Decisions() {
         </li>
       }
     </ul>
+    if @more > 0 {
+      <button class="more" aria-expanded={@shows_all} on.click={@shows_all = not @shows_all}>
+        if @shows_all {
+          "Show fewer"<Icon name={icons.chevron_up}/>
+        } else {
+          "Show {@more} more"<Icon name={icons.chevron_down}/>
+        }
+      </button>
+    }
   </section>
 }
 

@@ -201,3 +201,39 @@ test "a search is advised after the vans and streets, and says for how many" {
   expect text_of(tab, ".advice:last-child p")
     == "Search 15–20 km 3 runners have likely stopped there."
 }
+
+fn is_last_item_in_view(tab: BrowserTab) -> Bool {
+  (list, item) =
+    (tab.bounding_box(css(".decisions ul")), tab.bounding_box(css(".advice:last-child")))
+  item.y + item.height <= list.y + list.height + 1.0
+}
+
+test "the box says how many items it cuts off, and opens out to show them" {
+  set_time_limit(120s)
+  tab = open_at(10 * 60 + 34)
+  tab.resize(each(1440, 800), 900)
+  expect tab.count(css(".advice")) == 4 and not is_last_item_in_view(tab)
+  tab.click("Show 2 more")
+  expect is_last_item_in_view(tab)
+  tab.click("Show fewer")
+
+  tab.click(css(".advice:nth-child(2) button"))
+  expect text_of(tab, ".more") == "Show 1 more"
+  tab.click(css(".advice:nth-child(2) button"))
+  expect tab.count(css(".more")) == 0 and is_last_item_in_view(tab)
+}
+
+test "on a phone, the box cuts nothing off" {
+  set_time_limit(120s)
+  tab = open_at(10 * 60 + 34)
+  tab.resize(390, 800)
+  expect is_last_item_in_view(tab) and not tab.is_visible("Show 2 more")
+}
+
+test "the heat warning counts as one of the box's items" {
+  set_time_limit(120s)
+  holds = List.filled(12, `{"minute": 470, "order": {"delay": "gold"}}`).join(",")
+  tab = open_saved("\{\"orders\": [{holds}], \"minute\": 555\}")
+  expect tab.count(css(".heat-warning")) == 1 and tab.count(css(".advice")) == 2
+  expect tab.is_visible("Show 1 more")
+}
