@@ -4,7 +4,7 @@ import widgets/dialog
 import ./rehearsal
 import ./rules/race { Race }
 import ./rules/radio { Radio }
-import ./rules/review { baseline }
+import ./rules/review { baseline, waits_without_searches }
 import ./saving { restore }
 import ./views/briefing { Briefing }
 import ./views/crowd_chart { CrowdChart, RealCrowd }
@@ -28,13 +28,14 @@ claim before rehearsal.start_over(_) { dialog.confirm returned true }
 claim before rehearsal.rewind(_) { dialog.confirm returned true }
 
 // Nothing else makes a race that could take this one's place, apart from a reload and the choice of
-// morning, which both play its orders again. The review's baseline is only counted.
+// morning, which both play its orders again. The review's comparisons are only counted.
 claim never uses Race.new except [
   rehearsal.start_over,
   rehearsal.rewind,
   rehearsal.set_morning,
   restore,
   baseline,
+  waits_without_searches,
 ]
 
 view Page() {

@@ -34,6 +34,12 @@ pub type Field {
       and (runner.state == :finished) == (runner.meters == course_meters)
       and (runner.state is not :absent | :waiting or runner.meters == 0)
   }
+  // So do their times. Only the closing vehicle takes someone who never sat down.
+  claim every runner in @runners {
+    (runner.boarded is not none) == (runner.state is :picked_up | :aided)
+      and (runner.state == :picked_up
+        or (runner.sat_down is not none) == (runner.state is :resting | :aided))
+  }
   // No signal tells of something that hasn't happened.
   claim every signal in @signals {
     0 <= signal.runner < @runners.size and match signal.news {
@@ -203,7 +209,10 @@ fn Field.drop_out(edit self, i: Int, now: Minute) {
       runner.state = :withdrawn
       @signals.push(Signal { runner: i, news: :withdrawal, due: now + minutes_later })
     }
-    :sits_down => runner.state = :resting
+    :sits_down => {
+      runner.state = :resting
+      runner.sat_down = now + 1
+    }
     :slips_away => runner.state = :went_home
   }
 }
@@ -214,7 +223,10 @@ pub fn Field.sweep(edit self, vehicle_meters: Int, now: Minute) {
   claim @runners.size == old @runners.size and identical(@tables, old @tables)
   claim every i, was in old @runners {
     is_overtaken = was.state is :running | :resting and was.meters < vehicle_meters
-    identical(@runners[i], if is_overtaken { Runner { ..was, state: :picked_up } } else { was })
+    identical(
+      @runners[i],
+      if is_overtaken { Runner { ..was, state: :picked_up, boarded: now + 1 } } else { was },
+    )
   }
 
   claim @keeps_signals_of(old self)
@@ -227,6 +239,7 @@ pub fn Field.sweep(edit self, vehicle_meters: Int, now: Minute) {
   for i, edit runner in @runners {
     if runner.is_on_the_road() and runner.meters < vehicle_meters {
       runner.state = :picked_up
+      runner.boarded = now + 1
       @signals.push(Signal { runner: i, news: :withdrawal, due: now })
     }
   }
@@ -262,6 +275,7 @@ pub fn Field.aid(edit self, from: Int, to: Int, seats: Int, now: Minute) -> Int 
   var taken = 0
   while taken < seats and @nearest_sitting(from, to) is some(i) {
     @runners[i].state = :aided
+    @runners[i].boarded = now + 1
     @signals.push(Signal { runner: i, news: :withdrawal, due: now })
     taken += 1
   }
@@ -277,7 +291,7 @@ pub spec fn Field.has_only_aided(self, before: Field, now: Minute) -> Bool {
     and every i, was in before.runners {
       identical(@runners[i], was)
         or (was.state == :resting
-          and identical(@runners[i], Runner { ..was, state: :aided })
+          and identical(@runners[i], Runner { ..was, state: :aided, boarded: now + 1 })
           and @signals.has(Signal { runner: i, news: :withdrawal, due: now }))
     }
 }

@@ -72,6 +72,7 @@ test "a team takes those on its stretch nearest first, then by bib, while it has
   runners = [5250, 5249, 5100, 5000, 5100, 4999].map(meters => Runner {
     ..lone.runners[0],
     state: :resting,
+    sat_down: 590,
     meters,
   })
 

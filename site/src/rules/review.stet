@@ -22,6 +22,40 @@ pub fn baseline(plan: Plan) -> Baseline {
   Baseline { turned_away: times_turned_away(race), finishers: race.desk.ledger.tally().finishers }
 }
 
+// What became of the runners who sat down by the road.
+pub data Sitters { count: Int, by_teams: Int, by_vehicle: Int, never_reached: Int }
+
+pub fn sitters(race: Race) -> Sitters {
+  claim result.count == result.by_teams + result.by_vehicle + result.never_reached
+  claim result.by_teams == race.desk.teams.searches.sum(search => search.aboard)
+
+  runners = race.truth().runners
+  Sitters {
+    count: runners.count(runner => runner.sat_down is not none),
+    by_teams: race.truth().aided(),
+    by_vehicle: runners.count(runner => runner.sat_down is not none and runner.state == :picked_up),
+    never_reached: runners.count(runner => runner.state == :resting),
+  }
+}
+
+// `longest` is in minutes, and is none if nobody sat down.
+pub data Waits { longest: Int?, over_an_hour: Int }
+
+// Someone who was never reached counts as waiting until the rehearsal's end.
+pub fn waits(race: Race) -> Waits {
+  minutes = race.truth().runners
+    .filter_map(runner => some((runner.boarded else race.desk.now) - (try runner.sat_down)))
+
+  Waits { longest: minutes.max(), over_an_hour: minutes.count(wait => wait > 60) }
+}
+
+// The same rehearsal, with all of the director's other orders.
+pub fn waits_without_searches(race: Race) -> Waits {
+  if race.desk.teams.searches.is_empty() { return waits(race) }
+  others = race.orders.filter(given => given.order is not :search(_))
+  waits(replay(race.plan, others, race.desk.now, size: race.desk.entries.size))
+}
+
 // A street that was never reopened counts as closed until the rehearsal's end.
 pub data Closing { cleared: Minute?, reopened: Minute?, minutes_closed: Int, minutes_late: Int }
 

@@ -1,3 +1,5 @@
+import ./closure { Gear }
+import ./course { leg_count }
 import ./race { Given }
 
 const hot = Plan { morning: :hot, seed: 1 }
@@ -62,4 +64,49 @@ test "a wave's band leaves out just the first and last twentieth" {
   twentieth = minutes.size / 20
   expect minutes.count(it => it < band.first) <= twentieth < minutes.count(it => it <= band.first)
   expect minutes.count(it => it > band.last) <= twentieth < minutes.count(it => it >= band.last)
+}
+
+// Runs a race to its end, and counts for each runner the clock minutes that found them sitting.
+fn watch_waits(orders: [Given]) -> (Race, Waits) {
+  var race = Race(hot, size: 2000), minutes = List.filled(2000, 0)
+  while not race.is_over() {
+    for given in orders {
+      if given.minute == race.desk.now { _ = race.give(given.order) }
+    }
+
+    for i, runner in race.truth().runners {
+      if runner.state == :resting { minutes[i] += 1 }
+    }
+
+    race.run_until(race.desk.now + 1)
+  }
+
+  (race, Waits { longest: minutes.max(), over_an_hour: minutes.count(wait => wait > 60) })
+}
+
+test "the waits are what an onlooker would time, with the searches and with only the other orders" {
+  set_time_limit(120s)
+  others = [Given { minute: 700, order: :change_gear(each(Gear.hold, Gear.brisk)) }]
+  searches = List.filled_by(30, i => Given { minute: 560 + 7 * i, order: :search(i % leg_count) })
+  (race, aided) = watch_waits(searches + others)
+  (_, unaided) = watch_waits(others)
+  expect waits(race) == aided and waits_without_searches(race) == unaided
+  expect aided.over_an_hour < unaided.over_an_hour
+
+  sat = sitters(race)
+  expect sat.by_teams > 0 and (sat.never_reached > 0) == (race.desk.closure.gear == :hold)
+}
+
+test "a wait of just an hour isn't over an hour" {
+  var race = Race(hot)
+  expect race.give(:change_gear(:hold))
+  while sitters(race).count == 0 {
+    expect waits(race) == Waits { longest: none, over_an_hour: 0 }
+    race.run_until(race.desk.now + 1)
+  }
+
+  race.run_until(race.desk.now + 60)
+  expect waits(race) == Waits { longest: 60, over_an_hour: 0 }
+  race.run_until(race.desk.now + 1)
+  expect waits(race) == Waits { longest: 61, over_an_hour: 1 }
 }

@@ -1,6 +1,7 @@
 // One simulated runner. All their luck is drawn before the start, so two rehearsals with the same
 // field differ only by what the director did.
 import random
+import ./clock { Minute }
 import ./course { Mat, course_meters, mat_count, mat_meters }
 import ./start_list { Entry }
 import ./waves { Wave, minutes_to_clear }
@@ -45,10 +46,14 @@ pub data Runner {
   meters: Int = 0,
   strain: F64 = 0.0,
   dry_tables: Int = 0,
+  // The first clock minutes that found them sitting, and aboard the closing vehicle or with a team.
+  sat_down: Minute? = none,
+  boarded: Minute? = none,
 }
 
 pub fn Runner.new(entry: Entry, edit rng: random.Rng) -> Runner {
   claim result.state is :absent | :waiting and result.meters == 0
+  claim result.sat_down is none and result.boarded is none
 
   var unread_mats = List<Mat>()
   for mat in 0..mat_count {

@@ -3,12 +3,12 @@ import ./log_panel { LogPanel }
 import ./review_tables { Closures, Shortages }
 import ./timeline { Timeline }
 import ./top_bar
-import ../rules/clock { streets_close, time_of_day }
+import ../rules/clock { span, streets_close, time_of_day }
 import ../rules/course { Street }
 import ../rules/race { Race }
 import ../rules/review {
-  baseline, headline, slipped_away, streets_on_time, thirsty_runners, times_turned_away,
-  was_swept_hard,
+  baseline, headline, sitters, slipped_away, streets_on_time, thirsty_runners, times_turned_away,
+  waits, waits_without_searches, was_swept_hard,
 }
 
 pub view ReviewScreen(race: Race) {
@@ -33,6 +33,7 @@ pub view ReviewScreen(race: Race) {
       </div>
     </header>
     <Results race={race}/>
+    <SatDown race={race}/>
     <section class="whole"><h3>"The day at a glance"</h3><Timeline race={race}/></section>
     <section><h3>"Water"</h3><Shortages race={race}/></section>
     <section>
@@ -70,6 +71,26 @@ view Results(race: Race) {
     </Result>
   </dl>
 }
+
+view SatDown(race: Race) {
+  live sat = sitters(race)
+  live waited = waits(race)
+  live unaided = waits_without_searches(race)
+
+  <dl class="results sat-down">
+    <Result label="Sat down by the road" figure={@sat.count.with_commas()}>
+      "{@sat.by_teams.with_commas()} picked up by aid teams, {@sat.by_vehicle.with_commas()} by the closing vehicle, and {@sat.never_reached.with_commas()} never reached"
+    </Result>
+    <Result label="Longest wait" figure={span_or_none(@waited.longest)}>
+      "{span_or_none(@unaided.longest)} without your searches"
+    </Result>
+    <Result label="Waited over an hour" figure={@waited.over_an_hour.with_commas()}>
+      "{@unaided.over_an_hour.with_commas()} without your searches"
+    </Result>
+  </dl>
+}
+
+fn span_or_none(minutes: Int?) -> Text { span(minutes else return "None") }
 
 view Result(label: Str, figure: Str, children: view()) {
   <div>

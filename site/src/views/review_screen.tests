@@ -1,5 +1,5 @@
 import test_tabs { BrowserTab, becomes_true, css }
-import ../helpers { attribute_of, clock, open_console, race_at, run_to, text_of }
+import ../helpers { attribute_of, clock, open_console, open_saved, race_at, run_to, text_of }
 import ../rules/race { Given }
 
 with test_tabs
@@ -35,11 +35,12 @@ test "the review tells what really happened" {
   ].map(count => count.with_commas())
   expect text_of(tab, ".review h2")
     == "{thirsty} runners found a table dry, and 5 streets stayed closed too long."
-  expect tab.texts(css(".figure")) == [refusals, "4 of 9", figures[0], figures[1], figures[2]]
+  expect tab.texts(css("header + .results .figure"))
+    == [refusals, "4 of 9", figures[0], figures[1], figures[2]]
   expect text_of(tab, ".caveat")
     == "The closing vehicle took {real.picked_up().with_commas()} runners off the course."
   untended = race_at(17 * 60).truth().runners
-  expect tab.texts(css(".aside")) == [
+  expect tab.texts(css("header + .results .aside")) == [
     "{untended.sum(runner => runner.dry_tables).with_commas()} if you'd given no orders",
     "9 reopened by 13:00",
     "{untended.count(runner => runner.state == :finished).with_commas()} if you'd given no orders",
@@ -94,4 +95,22 @@ test "a day on which no street is reopened ends at 17:00, and then takes no orde
   tab.click("Console")
   tab.click("Streets")
   expect tab.is_disabled("Reopen High Street")
+}
+
+test "the review says who sat down, and what a search did for their waits" {
+  set_time_limit(240s)
+  tab = open_saved(`{"minute": 1020, "orders": [{"minute": 580, "order": {"search": 3}}]}`)
+  expect tab.texts(css(".figure"))
+    == ["12,080", "0 of 9", "4,705", "1,070", "43", "155", "3 h 53", "65"]
+  expect tab.texts(css(".aside"))[3] == "470 by the closing vehicle"
+  expect tab.texts(css(".sat-down .aside")) == [
+    "4 picked up by aid teams, 151 by the closing vehicle, and 0 never reached",
+    "3 h 53 without your searches",
+    "69 without your searches",
+  ]
+  expect text_of(tab, ".log .order") == "Sent an aid team to search 15–20 km"
+
+  tab.resize(390, 800)
+  expect not tab.overflows_horizontally(css("html"))
+    and not tab.overflows_horizontally(css(".sat-down"))
 }
