@@ -56,6 +56,14 @@ pub view Help() {
         <strong>"Streets reopen behind the closing vehicle. "</strong>
         "It picks up everyone whom it overtakes, so speeding it up costs finishers. The review comes when the last street is open, or at 17:00."
       </p>
+      <p>
+        <strong>"Aid teams fetch runners who have stopped. "</strong>
+        "From Runners, send one of the three to a leg between two mats. It gets there in 10 minutes, rides 250 meters a minute, and picks up those sitting by the road. It stops when its four seats are full or it reaches the next mat, and is free 10 minutes later."
+      </p>
+      <p>
+        <strong>"A mark is only a guess. "</strong>
+        "A missing runner is “Likely stopped” once they're 45 minutes overdue, and the console advises searching the leg with the most of them. They're “Not found” if a team that was sent once they were due has ridden their leg with a seat to spare. Either way, they're still missing."
+      </p>
       <shortcuts.Sheet commands={commands}/>
       <footer><button on.click={@is_open = false}>"Close"</button></footer>
     </dialog.Dialog>

@@ -52,3 +52,11 @@ test "no shortcut does more for being held down" {
     expect tab.screen() == after_one_press
   }
 }
+
+test "the help covers the aid teams and the marks" {
+  tab = open_tab("/")
+  tab.click("How it works")
+  for words in ["Aid teams", "four seats", "“Likely stopped”", "“Not found”"] {
+    expect tab.has_text(css(".help"), words)
+  }
+}
