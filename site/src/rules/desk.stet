@@ -201,6 +201,10 @@ pub fn Desk.hear_read(edit self, runner: Int, mat: Mat, second: Second) {
 
 pub fn Desk.hear_withdrawal(edit self, runner: Int) { @ledger.record_withdrawal(runner) }
 
+pub spec fn Desk.differs_only_in_teams(self, other: Desk) -> Bool {
+  identical(self, Desk { ..other, teams: @teams })
+}
+
 // The team on this search reports how many it has just picked up.
 pub fn Desk.hear_team(edit self, index: Int, count: Int) {
   proved require 0 <= index < @teams.searches.size

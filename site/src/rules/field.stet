@@ -112,6 +112,7 @@ pub fn Field.run_a_minute(edit self, now: Minute, schedule: Schedule, celsius: F
   proved require now >= 0
   claim @runners.size == old @runners.size and @keeps_signals_of(old self)
   claim every i, was in old @runners { @has_news_of(i, was, now) }
+  claim @aided() == (old self).aided()
 
   // Each runner starts in the minute that they reach the line.
   claim every runner in @runners {
@@ -219,7 +220,7 @@ fn Field.drop_out(edit self, i: Int, now: Minute) {
 
 // The closing vehicle takes aboard everyone whom it has overtaken, and reports them.
 pub fn Field.sweep(edit self, vehicle_meters: Int, now: Minute) {
-  claim @is_clear_behind(vehicle_meters)
+  claim @is_clear_behind(vehicle_meters) and @aided() == (old self).aided()
   claim @runners.size == old @runners.size and identical(@tables, old @tables)
   claim every i, was in old @runners {
     is_overtaken = was.state is :running | :resting and was.meters < vehicle_meters
@@ -274,6 +275,8 @@ pub fn Field.aid(edit self, from: Int, to: Int, seats: Int, now: Minute) -> Int 
 
   var taken = 0
   while taken < seats and @nearest_sitting(from, to) is some(i) {
+    invariant @has_only_aided(old self, now) and @aided() == (old self).aided() + taken
+
     @runners[i].state = :aided
     @runners[i].boarded = now + 1
     @signals.push(Signal { runner: i, news: :withdrawal, due: now })
@@ -297,6 +300,16 @@ pub spec fn Field.has_only_aided(self, before: Field, now: Minute) -> Bool {
 }
 
 fn Field.nearest_sitting(self, from: Int, to: Int) -> Int? {
+  claim if result is some(i) {
+    0 <= i < @runners.size and @runners[i].sits_between(from, to)
+  }
+
+  claim every other, runner in @runners {
+    if runner.sits_between(from, to) {
+      result is some(i) and (@runners[i].meters, i) <= (runner.meters, other)
+    }
+  }
+
   var nearest: Int? = none
   for i, runner in @runners {
     if not runner.sits_between(from, to) { continue }

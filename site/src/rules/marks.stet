@@ -1,7 +1,7 @@
 // What the console makes of a runner who is missing, from the clock and the teams' reports.
 import ./course { Leg }
 import ./desk { Desk }
-import ./survey { Missing }
+import ./survey { Missing, locate }
 
 const likely_stopped_after = 45
 
@@ -40,4 +40,13 @@ pub fn likely_stopped(desk: Desk, missing: [Missing], leg: Leg) -> Int {
   claim result == missing.count(it => it.mat - 1 == leg and mark_of(desk, it) == :likely_stopped)
 
   missing.count(it => is_on(it, leg) and mark_of(desk, it) == :likely_stopped)
+}
+
+// Whatever the teams report, and whatever the mark, it takes news of a runner to unlist them.
+pub proof fn no_mark_unlists_anyone(desk: Desk, unsearched: Desk, runner: Int) {
+  require desk.differs_only_in_teams(unsearched)
+  require 0 <= runner < desk.ledger.tracks.size
+  claim if locate(desk, runner) returns card and locate(unsearched, runner) returns other {
+    identical(card, other)
+  }
 }

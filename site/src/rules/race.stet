@@ -2,7 +2,7 @@
 // and the director's orders, so it can be played again up to any minute.
 import random
 import ./clock { Minute, day_ends }
-import ./course { Mat, Station, Street, course_meters, finish_mat, mat_meters }
+import ./course { Mat, Station, Street, course_meters, finish_mat }
 import ./desk { Desk, Order }
 import ./field { Field, News, Signal, can_be_read }
 import ./fleet { Fleet, van_load }
@@ -34,12 +34,17 @@ pub type Race {
   }
   // Each runner whom the teams have picked up has one seat, and nobody else has any.
   claim @field.aided() == @desk.teams.searches.sum(search => search.aboard)
-  // A team that has a seat free has left nobody sitting where it has just ridden.
-  claim every search in @desk.teams.searches {
-    search.aboard == 4 or every runner in @field.runners {
-      not (runner.state == :resting and has_just_passed(search, runner.meters, @desk.now))
+  // They had sat down, and were taken in the minute that a team rode past the place.
+  claim every runner in @field.runners {
+    if runner.state == :aided {
+      runner.sat_down is not none
+        and runner.boarded is some(minute)
+        and minute <= @desk.now
+        and @desk.teams.has_passed(runner.meters, minute)
     }
   }
+  // A team that has a seat free has left nobody sitting where it has just ridden.
+  claim every search in @desk.teams.searches { has_left_nobody(search, @field, @desk.now) }
   // Nobody is left in a pen once their wave has had time to clear the start.
   claim every runner in @field.runners {
     if runner.state == :waiting {
@@ -68,12 +73,17 @@ pub type Race {
       == station.opening_cups + van_load * @desk.fleet.loads_delivered(station, @desk.now)
   }
   claim every method { @desk.can_follow(old @desk) and @plan == old @plan }
+  // Nobody is picked up twice.
+  claim every method {
+    @field.runners.size == (old @field).runners.size and every i, was in (old @field).runners {
+      if was.state is :picked_up | :aided { identical(@field.runners[i], was) }
+    }
+  }
 
-// The place is on the search's leg, in the 250 meters that its team rode in the minute up to `now`.
-spec fn has_just_passed(search: Search, meters: Int, now: Minute) -> Bool {
-  mat_meters(search.leg) <= meters < mat_meters(search.leg + 1)
-    and now == search.sent + 10 + (meters - mat_meters(search.leg)) / 250 + 1
-    and now <= search.ends
+spec fn has_left_nobody(search: Search, field: Field, now: Minute) -> Bool {
+  search.aboard == 4 or every runner in field.runners {
+    not (runner.state == :resting and search.passes(runner.meters, now))
+  }
 }
 
 spec fn is_true_of(track: Track, runner: Runner) -> Bool {
@@ -208,15 +218,49 @@ fn Race.run_a_minute(edit self) {
     }
   }
 
+  // The teams have lost no marshal's report.
+  prove every i, runner in @field.runners {
+    track = @desk.ledger.tracks[i]
+    (runner.state != :finished
+        or track.reads[finish_mat] is not none
+        or @field.has_read_due(i, finish_mat, @desk.now + 19))
+      and (runner.state != :withdrawn or track.has_withdrawn or @field.has_withdrawal_to_report(i))
+  }
+
   pass_on_news(edit @field, edit @desk, minute)
 }
 
 fn ride_searches(edit field: Field, edit desk: Desk) {
+  // Searching changes nobody who isn't sitting, no table, and nothing at the desk but the teams.
+  claim field.has_only_aided(old field, desk.now - 1)
+  claim desk.differs_only_in_teams(old desk)
+  claim desk.teams.has_same_searches_as((old desk).teams)
+  claim field.aided() - (old field).aided()
+    == desk.teams.searches.sum(it => it.aboard) - (old desk).teams.searches.sum(it => it.aboard)
+  claim are_taken_in_passing(field, desk, old field)
+  claim every search in desk.teams.searches { has_left_nobody(search, field, desk.now) }
+  claim desk.teams.keeps_passes_of((old desk).teams, desk.now)
+
   for i in 0..desk.teams.searches.size {
+    invariant field.aided() - (old field).aided()
+      == desk.teams.searches.sum(it => it.aboard) - (old desk).teams.searches.sum(it => it.aboard)
+    invariant are_taken_in_passing(field, desk, old field)
+    invariant every done in 0..i { has_left_nobody(desk.teams.searches[done], field, desk.now) }
+    invariant desk.teams.keeps_passes_of((old desk).teams, desk.now)
+
     search = copy desk.teams.searches[i]
     if not search.has_just_ridden(desk.now) { continue }
     (from, to) = (search.meters_at(desk.now - 1), search.meters_at(desk.now))
+    prove every meters: Int { search.passes(meters, desk.now) == (from <= meters < to) }
+    prove every meters in from..to { desk.teams.has_passed(meters, desk.now) }
     desk.hear_team(i, field.aid(from, to, seats - search.aboard, desk.now - 1))
+  }
+}
+
+// Whoever has been picked up since `before` is where a team has just ridden.
+spec fn are_taken_in_passing(field: Field, desk: Desk, before: Field) -> Bool {
+  field.runners.size == before.runners.size and every i, was in before.runners {
+    was.state == field.runners[i].state or desk.teams.has_passed(was.meters, desk.now)
   }
 }
 

@@ -31,6 +31,13 @@ pub fn Search.meters_at(self, minute: Minute) -> Int {
   min(mat_meters(@leg) + meters_a_minute * (minute - @starts()), mat_meters(@leg + 1))
 }
 
+// The place is on the leg, in the 250 meters that the team rides in the minute up to `minute`.
+pub spec fn Search.passes(self, meters: Int, minute: Minute) -> Bool {
+  mat_meters(@leg) <= meters < mat_meters(@leg + 1)
+    and minute == @sent + 10 + (meters - mat_meters(@leg)) / 250 + 1
+    and minute <= @ends
+}
+
 // The minutes from sending a team until it has ridden the whole leg.
 pub fn minutes_to_search(leg: Leg) -> Int {
   transfer + (mat_meters(leg + 1) - mat_meters(leg)).ceil_div(meters_a_minute)
@@ -109,10 +116,25 @@ pub fn Teams.take_aboard(edit self, index: Int, count: Int, now: Minute) {
   proved require 0 <= index < @searches.size
     and @searches[index].has_just_ridden(now)
     and 0 <= count <= seats - @searches[index].aboard
+  claim @searches.sum(it => it.aboard) == (old @searches).sum(it => it.aboard) + count
+  claim @keeps_passes_of(old self, now)
 
   edit search = @searches[index]
   search.aboard += count
   if search.is_full() { search.ends = now }
+}
+
+pub spec fn Teams.has_passed(self, meters: Int, minute: Minute) -> Bool {
+  any search in @searches { search.passes(meters, minute) }
+}
+
+// Where a team had ridden by `now`, it still has.
+pub spec fn Teams.keeps_passes_of(self, before: Teams, now: Minute) -> Bool {
+  every meters: Int {
+    every minute: Minute {
+      if minute <= now and before.has_passed(meters, minute) { @has_passed(meters, minute) }
+    }
+  }
 }
 
 // No search has been added or dropped, and none has changed its team, leg or time of sending.
