@@ -191,6 +191,12 @@ test "a rehearsal that the first release saved comes back as it was" {
   tab = open_saved(first_release_save)
   expect text_of(tab, ".clock, .tally .count") == "11:30 | 5,819 | 350 | 2,925 | 2,544"
 
+  // These were recorded just before the aid teams came. The other tables are packed up.
+  expect text_of(tab, ".cups") == "3,832 | 6,429"
+  tab.click("Streets")
+  expect text_of(tab, ".when")
+    == "open 09:50 | Reopen | Reopen | Reopen | Reopen | Reopen | due 11:50 | due 12:08 | due 12:23"
+
   tab.click("Log")
   expect tab.texts(css(".log .order")) == [
     "Sent a van to Chapel",

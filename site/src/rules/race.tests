@@ -1,5 +1,5 @@
 import ./closure { Gear }
-import ./course { mat_count, mat_meters }
+import ./course { leg_count, mat_count, mat_meters }
 
 const hot = Plan { morning: :hot, seed: 1 }
 
@@ -102,7 +102,7 @@ data Notes { crossed: List<Minute?>, stopped: Minute? = none }
 
 fn Notes.watch(edit self, runner: Runner, minute: Minute) {
   if runner.state is :absent | :waiting { return }
-  if runner.state is :withdrawn | :picked_up and @stopped is none { @stopped = minute }
+  if runner.state is :withdrawn | :picked_up | :aided and @stopped is none { @stopped = minute }
   for mat in 0..mat_count {
     if runner.meters >= mat_meters(mat) and @crossed[mat] is none { @crossed[mat] = minute }
   }
@@ -130,6 +130,7 @@ test "minute by minute, the ledger has just what an onlooker would expect" {
   var notes = List.filled(1000, Notes { crossed: List.filled(mat_count, none) })
   while not race.is_over() {
     minute = copy race.desk.now
+    _ = race.give(:search(minute % leg_count))
     race.run_until(minute + 1)
     by = if race.desk.closure.is_at_finish() { 24 * 60 } else { minute + 1 }
     for i, runner in race.field.runners {
@@ -142,7 +143,8 @@ test "minute by minute, the ledger has just what an onlooker would expect" {
     }
   }
 
-  // Both kinds of late report came up.
+  // A team's pickup came up, and so did both kinds of late report.
+  expect race.field.aided() > 0
   expect race.field.runners.any(it => it.state == :withdrawn)
   expect race.field.runners.any(it => it.state == :finished and it.unread_mats.has(9))
 }

@@ -136,3 +136,48 @@ test "searches change nobody's finish, no table's water and no street's offer" {
 
   expect replay(race.plan, race.orders, race.desk.now, size: 4000) == race
 }
+
+// Works out from the ticket's words whom a search takes, and when it ends. `unaided` are the
+// runners of the same day with no searches. It adds each pickup's minute to `taken`.
+fn model_search(
+  leg: Leg,
+  sent: Minute,
+  unaided: [Runner],
+  day_end: Minute,
+  edit taken: Map<Int, Minute>,
+) -> (Int, Minute) {
+  (first, last) = (leg * 5000, min(leg * 5000 + 5000, 42_195))
+  on_leg = List
+    .filled_by(unaided.size, i => (unaided[i].meters, i))
+    .filter(((meters, _)) => first <= meters < last)
+
+  var aboard = 0
+  for (meters, i) in on_leg.sorted() {
+    minute = sent + 11 + (meters - first) / 250
+    is_sitting = (unaided[i].sat_down else continue) <= minute < (unaided[i].boarded else 9999)
+    if not is_sitting or taken.has(i) or minute > day_end { continue }
+    taken[i] = minute
+    aboard += 1
+    if aboard == 4 { return (aboard, minute) }
+  }
+
+  (aboard, sent + (if leg == 8 { 19 } else { 30 }))
+}
+
+test "each search takes just those that a plain model says, at the minute that it says" {
+  set_time_limit(120s)
+  race = busy_day(each(5..=10))
+  others = race.orders.filter(given => given.order is not :search(_))
+  unaided = replay(race.plan, others, race.desk.now, size: 4000).truth().runners
+
+  var taken = Map<Int, Minute>()
+  for search in race.desk.teams.searches {
+    expect (search.aboard, search.ends)
+      == model_search(search.leg, search.sent, unaided, race.desk.now, edit taken)
+  }
+
+  expect race.desk.teams.searches.any(search => search.is_full())
+  for i, runner in race.truth().runners {
+    expect taken.get(i) == (if runner.state == :aided { runner.boarded } else { none })
+  }
+}
