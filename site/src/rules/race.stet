@@ -254,6 +254,7 @@ fn ride_searches(edit field: Field, edit desk: Desk) {
     prove every meters: Int { search.passes(meters, desk.now) == (from <= meters < to) }
     prove every meters in from..to { desk.teams.has_passed(meters, desk.now) }
     desk.hear_team(i, field.aid(from, to, seats - search.aboard, desk.now - 1))
+    prove has_left_nobody(desk.teams.searches[i], field, desk.now)
   }
 }
 

@@ -40,6 +40,8 @@ pub spec fn Search.passes(self, meters: Int, minute: Minute) -> Bool {
 
 // The minutes from sending a team until it has ridden the whole leg.
 pub fn minutes_to_search(leg: Leg) -> Int {
+  claim result == (if leg == 8 { 19 } else { 30 })
+
   transfer + (mat_meters(leg + 1) - mat_meters(leg)).ceil_div(meters_a_minute)
 }
 
@@ -152,5 +154,3 @@ pub spec fn Teams.can_follow(self, earlier: Teams) -> Bool {
       and @searches[i].ends <= was.ends
   }
 }
-
-expect minutes_to_search(0) == 30 and minutes_to_search(7) == 30 and minutes_to_search(8) == 19
