@@ -3,7 +3,8 @@
 You direct a city marathon on a morning that turns hot. Six thousand simulated runners start in four
 waves, slow down, drop out and now and then cross a timing mat unread. From the mats, the console
 estimates where they are and when each water table will run dry. You hold waves, send three vans and
-set the closing vehicle's speed. Then you review the shortages, and how long each street was closed.
+three aid teams, and set the closing vehicle's speed. Then you review the shortages, the waits by the
+road, and how long each street was closed.
 
 It's a web page with no server, written in Stet. Stet's pages are experimental, and this one has been
 tried only in Chromium.
@@ -16,13 +17,14 @@ tried only in Chromium.
 ## Using it
 
 Choose a morning and begin. The clock stops when there's something to decide, unless you tell it to
-keep running or to decide for you. Press `?` for help and the keys.
+keep running or to decide for you. The Decisions box has room for two items, and has a button when
+there are more. On a phone it shows them all. Press `?` for help and the keys.
 
 - **Water** has each table's estimated stock, and sends vans.
 - **Waves** holds a wave and those behind it. That buys the vans time, but keeps streets closed.
 - **Streets** sets the closing vehicle's speed, and reopens streets behind it. The vehicle picks up
   everyone whom it overtakes.
-- **Runners** lists who is missing, and follows any bib from mat to mat.
+- **Runners** sends aid teams, lists who is missing, and follows any bib from mat to mat.
 - **Log** goes back to just before any order, so that you can decide differently.
 
 The review comes when the last street reopens, or at 17:00. On a hot morning, the console's advice
@@ -72,11 +74,25 @@ These hold for every field of runners and any orders. The files are in site/src/
   isn't. Once the closing vehicle is in, every finisher and every reported withdrawal is counted, and
   only those who went home without a word are unaccounted for. (ledger.stet, race.stet, review.stet)
 - The closing vehicle leaves 10 minutes after the last gun, and moves at the speed that's set. It picks
-  up everyone whom it has overtaken, and nobody else. (desk.stet, field.stet, race.stet)
+  up everyone still on the road whom it has overtaken, and nobody else. (desk.stet, field.stet, race.stet)
+- **A team picks up only runners who are really sitting where it has just ridden,** and leaves none of
+  them while it has a seat free. Each is a known withdrawal in that minute, and nobody is picked up
+  twice. The teams' seats taken add up to the runners whom they've picked up. On a stretch, a team takes
+  the nearest first, and then goes by bib. (race.stet, field.stet)
+- A search goes exactly when a team is free, no search of that leg is still going, the closing vehicle
+  hasn't driven the whole leg, and the rehearsal isn't over. Only a team with four aboard stops short of
+  the next mat. No team is sent within 10 minutes of its last search's end. (teams.stet, desk.stet)
+- The teams' part of a minute changes no runner who isn't sitting, no table, no street and not the
+  closing vehicle. That a whole day then comes out the same is only tested. (race.stet)
+- A missing runner has just the mark that "Aid teams" gives, and no mark takes anyone off the missing
+  list: only a pickup lets a search do that. A search is advised just when and where that section
+  says. Working out when a runner was due is only tested. (marks.stet, advice.stet)
+- Those who sat down equal those picked up by teams, those picked up by the closing vehicle and those
+  never reached. (review.stet)
 - An order does what it says and nothing else, and one that's refused changes nothing. Short of going
-  back or starting over, nothing undoes a reopening or its time, a gun, a van's trip, a read or a
-  withdrawal. Time alone holds no wave, sends no van, changes no gear and reopens no street.
-  (desk.stet, race.stet)
+  back or starting over, nothing undoes a reopening or its time, a gun, a van's trip, a search, a read
+  or a withdrawal. Time alone holds no wave, sends no van or team, changes no gear and reopens no
+  street. (desk.stet, race.stet)
 - The page starts over or goes back only after it has asked, and been told yes. (site/src/app.stet)
 - The streets that are counted as going to be late are just those that are still closed and can't
   reopen by their promised time. Working out when the vehicle will reach them is only tested.
@@ -97,10 +113,10 @@ is listed as missing before the closing vehicle is in, or how far a runner goes 
 - Only the review and the switch "Compare with the real runners" look at the real runners or a table's
   real cups. (site/src/app.stet)
 - Only a table's shown status asks whether it has radioed that it's dry. (site/src/app.stet)
-- The estimates can't reach the page's race, play one of their own, or run the simulated runners.
-  (package.stet)
+- The estimates, marks and advice can't reach the page's race, play one of their own, or run the
+  simulated runners. (package.stet)
 - The page makes a new race only when it loads, starts over, goes back or changes the morning, and for
-  the review's comparison. (site/src/app.stet)
+  the review's comparisons. (site/src/app.stet)
 
 Those don't cover race.stet itself, which holds both the truth and the desk, and could hand either to
 anyone. Nor do they stop an estimate from comparing the whole radio with `==`, which is only tested.
@@ -112,13 +128,16 @@ anyone. Nor do they stop an estimate from comparing the whole radio with `==`, w
 - The estimates: where a runner is, when they count as overdue, when a table runs dry and where a van
   should go. In the races that are tested, nine runners in ten are placed within 250 meters, and a dry
   time that's given an hour ahead is right to five minutes. A table's estimated cups can be several
-  hundred off, and can creep up after it's packed up: a runner who withdraws isn't counted at any
-  table beyond their last read.
+  hundred off: a runner who withdraws isn't counted at any table beyond their last read.
+- That with the other orders the same, searches change nobody's finish, no table's real water and no
+  street's offer. Random days are played with and without them, and each search's pickups are compared
+  with a plain model. That the closing vehicle wins a tie, that a full team stops in that very minute,
+  and the review's waits are only tested too.
 - That the review waits for the end, that the real crowd is drawn only while the switch is on, and that
   the forecast on the screen doesn't give the morning away.
 - When a rehearsal ends, the review's other figures, going back, and saving, also with two tabs open.
   One test keeps a save from the first release, and fails if a change to the simulation alters its
-  tally.
+  tally, its estimated cups or its streets.
 - When the clock waits, that only advice on the screen can be taken or passed over, that a held key
   acts once, and that changing the morning keeps the orders.
 - All that the page draws. The offers are read back for every street, and the missing list and the
@@ -137,10 +156,16 @@ The runners, the weather and the city are made up, and the model isn't fitted to
 - A finisher whom the mat missed is reported by hand 20 minutes later. A few dropouts tell nobody, and
   stay unaccounted for to the end.
 - The closing vehicle leaves by itself, 10 minutes after the last gun.
+- The free team with the lowest number goes. Until it reaches its leg, it's drawn hollow at the first mat.
+- A leg's "last search" is the last that has ended. Its "Likely stopped" count stays after the closing
+  vehicle has driven it.
+- A runner who sits down in the very minute that they're picked up counts as having sat down, with a wait
+  of no minutes. A wait of exactly an hour isn't over an hour.
 
 The owner has since settled these. No list of rehearsals is kept. The radio prompts no advice. Estimates
 may use entry forms and the forecast. A street's offer has no warning about missing runners. A table
-that's packed up shows no figure for its cups, since the estimate can creep upward.
+that's packed up shows no figure for its cups, and its ring on the map is empty, since the estimate can
+creep upward.
 
 ## The code
 
