@@ -72,8 +72,8 @@ strong[class*="tone-"] { color: var(--tone) }
   .course > section { order: 1 }
 }
 
-/* On a phone these two tables wrap their words, so that their last columns stay in view. */
+/* On a phone these two tables keep small text and wrap it, so that their last columns stay in view. */
 @media (max-width: 32rem) {
-  :is(.legs, .missing-list) :is(th, td) { padding-inline: 0.2rem }
+  :is(.legs, .missing-list) :is(th, td) { padding-inline: 0.2rem; font-size: 0.875rem }
   :is(.legs, .missing-list) th, :is(.legs, .missing-list) th *, .missing-list td:is(:nth-child(2), :last-child) { white-space: normal; line-height: 1.2 }
 }

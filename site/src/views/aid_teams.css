@@ -11,5 +11,7 @@
 button { width: 4.2rem; padding: 0 }
 
 @media (max-width: 32rem) {
-  button { width: 3.8rem }
+  button { width: 3.6rem; font-size: 0.875rem }
+  .teams { font-size: 0.875rem }
+  .result { width: 5.8rem; padding-inline-start: 0.3rem }
 }

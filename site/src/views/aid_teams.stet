@@ -5,7 +5,7 @@ import ../rehearsal
 import ../rules/clock { time_of_day }
 import ../rules/course { Leg, leg_count, leg_label }
 import ../rules/marks { likely_stopped }
-import ../rules/teams { Team, seats, team_count }
+import ../rules/teams { Team, team_count }
 
 data Row { leg: Leg }
 Row is fields.Fields
@@ -42,11 +42,11 @@ pub view AidTeams() {
 fn doing(team: Team) -> Text {
   search = rehearsal.desk.teams.search_by(team, rehearsal.now) else return "Free"
   if rehearsal.now < search.starts() {
-    "Going to {leg_label(search.leg)}, starts at {time_of_day(search.starts())}"
+    "Going to {leg_label(search.leg)}, due {time_of_day(search.starts())}"
   } else if search.has_ended(rehearsal.now) {
-    "Returning with {search.aboard} aboard, free at {time_of_day(search.frees_team())}"
+    "Returning, free at {time_of_day(search.frees_team())}"
   } else {
-    "Searching {leg_label(search.leg)}, {search.aboard} of {seats} seats taken"
+    "Searching {leg_label(search.leg)}, {search.aboard} aboard"
   }
 }
 

@@ -1,5 +1,5 @@
-import test_tabs { BrowserTab, css }
-import ../helpers { clock, open_at, open_saved, run_to, text_of }
+import test_tabs { BrowserTab, css, open_blank_tab }
+import ../helpers { clock, open_at, run_to, text_of }
 
 with test_tabs
 
@@ -19,17 +19,17 @@ test "a search is followed from start to end, across a reload, and can be taken 
   tab = open_runners(9 * 60 + 40)
   expect text_of(tab, ".doing") == "Free | Free | Free"
   tab.click("Search 15–20 km")
-  expect text_of(tab, ".doing") == "Going to 15–20 km, starts at 09:50 | Free | Free"
+  expect text_of(tab, ".doing") == "Going to 15–20 km, due 09:50 | Free | Free"
   run_to(tab, "10:00")
 
   tab.reload()
   tab.type("When there's a decision", "Keep running")
   tab.click("Runners")
-  expect tab.texts(css(".doing"))[0] == "Searching 15–20 km, 2 of 4 seats taken"
+  expect tab.texts(css(".doing"))[0] == "Searching 15–20 km, 2 aboard"
   expect result_of(tab, "15–20 km") == "–"
   run_to(tab, "10:06")
   expect text_of(tab, ".tally .count") == "5,818 | 0 | 20 | 5,798"
-  expect tab.texts(css(".doing"))[0] == "Returning with 4 aboard, free at 10:16"
+  expect tab.texts(css(".doing"))[0] == "Returning, free at 10:16"
   expect result_of(tab, "15–20 km") == "Picked up 4 full at 10:06"
   run_to(tab, "10:16")
   expect text_of(tab, ".doing") == "Free | Free | Free"
@@ -72,7 +72,16 @@ test "a leg that the closing vehicle has driven keeps its count, but can't be se
 
 test "on a phone, the legs' buttons and the marks are in view" {
   set_time_limit(120s)
-  tab = open_saved(`{"minute": 780, "orders": [{"minute": 628, "order": {"search": 2}}]}`)
+
+  // A touch screen gets larger text.
+  tab = open_blank_tab()
+  tab.add_touch_screen()
+  tab.store(
+    :local,
+    "rehearsal",
+    `{"minute": 780, "orders": [{"minute": 628, "order": {"search": 2}}]}`,
+  )
+  tab.visit("/")
   tab.resize(each(360, 390), 800)
   tab.click("Runners")
   expect tab.is_visible("Found nobody") and tab.texts(css(".mark")).has("Likely stopped")

@@ -38,7 +38,7 @@ path { fill: none; stroke-linejoin: round }
 }
 
 @media (max-width: 40rem) {
-  .map { aspect-ratio: 1000 / 720 }
+  .map { aspect-ratio: 1000 / 780 }
   .aid-team rect, .aid-team text { scale: 2 }
   .legend { display: grid; grid-template-columns: auto auto; gap: 0 0.6rem; font-size: 0.7rem }
 }

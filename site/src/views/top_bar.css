@@ -36,3 +36,8 @@ hgroup p { color: var(--muted-foreground); font-size: 0.8rem }
   .controls .segmented button { padding-inline: 0.4rem; font-size: 0.85rem }
   .play { min-width: 5.2rem }
 }
+
+/* The narrowest phones need this to keep the help in view. */
+@media (max-width: 23.5rem) {
+  .controls .segmented button { padding-inline: 0.2rem; font-size: 0.8rem }
+}
