@@ -24,14 +24,34 @@ there are more. On a phone it shows them all. Press `?` for help and the keys.
 - **Waves** holds a wave and those behind it. That buys the vans time, but keeps streets closed.
 - **Streets** sets the closing vehicle's speed, and reopens streets behind it. The vehicle picks up
   everyone whom it overtakes.
-- **Runners** sends aid teams, lists who is missing, and follows any bib from mat to mat.
+- **Runners** sends aid teams, lists who is missing, and follows any bib from mat to mat. Press the
+  tally's count of the missing to go to the top of that list.
 - **Log** goes back to just before any order, so that you can decide differently.
 
 The review comes when the last street reopens, or at 17:00. On a hot morning, the console's advice
-alone leaves hundreds of runners without water. See whether you can get that to nobody.
+alone leaves hundreds of runners without water. See whether you can get that to nobody. Where several
+vans reached a table in the same minute, the review's timeline says how many.
 
 A rehearsal is kept in the browser across a reload. If several tabs are open, each runs and keeps its
 own. A new tab begins from the last to move, so that's the only one left once they're all closed.
+
+## Reminders
+
+From 10 minutes before its promised time until it reopens, a street has a reminder in Decisions.
+
+- It counts down to the promised minute in amber, and then says in red how late the street is.
+- It replaces any other advice about that street. Streets are in course order, after a van's advice and
+  before a search.
+- With "Wait for me", the clock stops when a reminder begins, even if that street was passed over
+  before. A reminder that's been run past stays, and doesn't stop the clock again.
+- **It has its "Reopen street" button only once the closing vehicle has driven the whole street.** Until
+  then it says when the street will be clear, and "Decide for me" and the key for advice go on to the
+  next item. The clock still stops when a street is first offered, even under a reminder that's been
+  run past, since that's the first chance to reopen it.
+
+**A question for the owner.** Is that last rule what you want? You asked for the button on every
+reminder, but the brief says that no street is offered for reopening until the closing vehicle has
+passed. The two clash when a held wave or a slow vehicle puts it behind time, and there the brief wins.
 
 ## Aid teams
 
@@ -165,7 +185,7 @@ The runners, the weather and the city are made up, and the model isn't fitted to
 The owner has since settled these. No list of rehearsals is kept. The radio prompts no advice. Estimates
 may use entry forms and the forecast. A street's offer has no warning about missing runners. A table
 that's packed up shows no figure for its cups, and its ring on the map is empty, since the estimate can
-creep upward.
+creep upward. The choices above for the aid teams stand.
 
 ## The code
 
