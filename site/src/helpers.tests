@@ -23,6 +23,10 @@ pub fn open_saved(text: Str) -> BrowserTab {
 // Opens the first hot morning at this minute, as if it had been saved with no orders given.
 pub fn open_at(minute: Int) -> BrowserTab { open_saved("\{\"minute\": {minute}\}") }
 
+pub fn open_mild_at(minute: Int) -> BrowserTab {
+  open_saved("\{\"plan\": \{\"morning\": \"mild\", \"seed\": 1\}, \"minute\": {minute}\}")
+}
+
 pub fn text_of(tab: BrowserTab, selector: Str) -> Text { tab.texts(css(selector)).join(" | ") }
 
 pub fn clock(tab: BrowserTab) -> Text { text_of(tab, ".clock") }

@@ -1,5 +1,5 @@
 // The rehearsal that's on the screen, and the clock that drives it.
-import ./rules/advice { Advice, advise }
+import ./rules/advice { Advice, advise, first_order }
 import ./rules/clock { console_opens }
 import ./rules/desk { Order }
 import ./rules/outlook
@@ -52,7 +52,7 @@ pub live advice: List<Advice> = if @has_begun {
   []
 }
 
-live has_new_advice = @advice.any(it => not @passed_over.has(it.order()))
+live has_new_advice = @advice.any(it => it.order() is some(order) and not @passed_over.has(order))
 
 pub fn give(order: Order) {
   if not @race.give(order) { return }
@@ -70,7 +70,10 @@ pub fn toggle_clock() {
 }
 
 fn run() {
-  for seen in @advice { @passed_over.add(seen.order()) }
+  for seen in @advice {
+    if seen.order() is some(order) { @passed_over.add(order) }
+  }
+
   @clock = :running
   if @habit == :take_advice { take_all_advice() }
 }
@@ -147,7 +150,7 @@ fn stop_clock(state: ClockState) {
 }
 
 fn take_all_advice() {
-  while @advice.first()?.order() is some(order) {
+  while first_order(@advice) is some(order) {
     if not @race.give(order) { return }
   }
 }

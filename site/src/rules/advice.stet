@@ -9,26 +9,40 @@ import ./survey { Missing }
 // A smaller shortage is within the estimate's error, and isn't worth a van.
 const least_cups_to_save = 25
 
+// A street's reminder begins this many minutes before its promised time.
+const reminder_lead = 10
+
+// A reminder's street `is_clear` once the closing vehicle has driven all of it.
 pub type Advice =
   | send_van(station: Station, dry_at: Minute)
   | reopen(Street)
+  | remind(street: Street, is_clear: Bool)
   | search(leg: Leg, stopped: Int)
 
-pub fn Advice.order(self) -> Order {
+// It's none for a reminder of a street that can't be reopened yet.
+pub fn Advice.order(self) -> Order? {
   match self {
-    :send_van(station, _) => :send_van(station)
-    :reopen(street) => :reopen(street)
-    :search(leg, _) => :search(leg)
+    :send_van(station, _) => some(:send_van(station))
+    :reopen(street) | :remind(street, true) => some(:reopen(street))
+    :remind(_, false) => none
+    :search(leg, _) => some(:search(leg))
   }
 }
 
+// The order of the first piece of advice that has one.
+pub fn first_order(advice: [Advice]) -> Order? { advice.filter_map(it => it.order()).first() }
+
 pub fn advise(desk: Desk, outlooks: [Outlook], missing: [Missing]) -> List<Advice> {
+  // A street's reopening is advised just when it's on offer, with a reminder or without.
   claim every street: Street {
-    result.has(:reopen(street)) == desk.closure.offered().has(street)
+    (result.has(:reopen(street)) or result.has(:remind(street, true)))
+      == desk.closure.offered().has(street)
   }
 
   // Nothing is advised that the desk would refuse.
-  claim every it in result { desk.allows(it.order()) }
+  claim every it in result {
+    if it.order() is some(order) { desk.allows(order) }
+  }
 
   // A search comes last, and is advised whenever a team could go to someone who has likely stopped.
   claim every i, it in result { it is not :search(_, _) or i == result.size - 1 }
@@ -44,9 +58,19 @@ pub fn advise(desk: Desk, outlooks: [Outlook], missing: [Missing]) -> List<Advic
     advice.push(:send_van(station, dry_at))
   }
 
-  for street in desk.closure.offered() { advice.push(:reopen(street)) }
+  for street in Street.all {
+    if street_advice(desk, street) is some(it) { advice.push(it) }
+  }
+
   if neediest_leg(desk, missing) is some((leg, stopped)) { advice.push(:search(leg, stopped)) }
   advice
+}
+
+fn street_advice(desk: Desk, street: Street) -> Advice? {
+  if desk.closure.is_open(street) { return none }
+  is_clear = desk.closure.is_offered(street)
+  if desk.now >= street.promised - reminder_lead { return some(:remind(street, is_clear)) }
+  if is_clear { some(:reopen(street)) } else { none }
 }
 
 // No leg that a team could be sent to has more who have likely stopped, and no earlier one as many.

@@ -10,8 +10,8 @@ fn advice_at(desk: Desk) -> List<Advice> { advise(desk, outlooks(desk), survey(d
 // Takes all of the console's advice, and looks for more every minute.
 fn follow_advice(edit race: Race) {
   while not race.is_over() {
-    if advice_at(race.desk).first() is some(advice) {
-      expect race.give(advice.order())
+    if first_order(advice_at(race.desk)) is some(order) {
+      expect race.give(order)
     } else {
       race.run_until(race.desk.now + 1)
     }
@@ -45,7 +45,7 @@ test "nothing is advised before the warning, or while every van is out" {
 
   // The Chapel needs a second load before the Tannery needs its first.
   for station in [Station.ropery, Station.chapel, Station.chapel] {
-    expect advice_at(race.desk).map(advice => advice.order()) == [:send_van(station)]
+    expect advice_at(race.desk).map(advice => advice.order()) == [some(:send_van(station))]
     expect race.give(:send_van(station))
   }
 
@@ -122,10 +122,40 @@ test "teams are advised for the legs with the most, the earlier first, until the
   wait_until(edit desk, 600)
 
   for advice in [Advice.search(8, 3), Advice.search(5, 2), Advice.search(0, 1)] {
-    expect searches_advised(desk) == [advice] and desk.obey(advice.order())
+    expect searches_advised(desk) == [advice] and desk.obey(advice.order() else panic("no order"))
   }
 
   expect searches_advised(desk).is_empty()
   wait_until(edit desk, 629)
   expect searches_advised(desk) == [:search(1, 1)]
+}
+
+fn streets_advised(desk: Desk) -> List<Advice> { advise(desk, [], []) }
+
+test "a reminder takes the place of a street's advice, from ten minutes ahead until it reopens" {
+  var desk = desk_of(0)
+  wait_until(edit desk, 9 * 60 + 34)
+  expect streets_advised(desk) == [:reopen(:harbor)]
+  wait_until(edit desk, 9 * 60 + 35)
+  expect streets_advised(desk) == [:remind(:harbor, true)]
+  wait_until(edit desk, 10 * 60 + 14)
+  expect streets_advised(desk) == [:remind(:harbor, true), :reopen(:ropewalk)]
+  expect desk.obey(:reopen(:harbor)) and streets_advised(desk) == [:reopen(:ropewalk)]
+}
+
+test "a reminder gives no order until the closing vehicle has driven the street" {
+  // At 90 meters a minute, Chapel Hill's 13 km take from 08:55 until 11:20.
+  var desk = desk_of(0)
+  expect desk.obey(:change_gear(:slow))
+  wait_until(edit desk, 10 * 60 + 59)
+  expect desk.obey(:reopen(:harbor)) and desk.obey(:reopen(:ropewalk))
+  expect streets_advised(desk).is_empty()
+  for minute in [11 * 60, 11 * 60 + 19] {
+    wait_until(edit desk, minute)
+    expect streets_advised(desk) == [:remind(:chapel, false)]
+    expect first_order(streets_advised(desk)) is none
+  }
+
+  wait_until(edit desk, 11 * 60 + 20)
+  expect first_order(streets_advised(desk)) == some(:reopen(:chapel))
 }

@@ -3,7 +3,7 @@ import icons { Icon }
 import ./desk_tabs
 import ./water_status { status_of }
 import ../rehearsal { Habit }
-import ../rules/clock { Minute, time_of_day }
+import ../rules/clock { Minute, span, time_of_day }
 import ../rules/course { Leg, Station, Street, leg_label }
 import ../rules/fleet { van_count }
 import ../rules/waves { Wave }
@@ -46,6 +46,7 @@ pub view Decisions() {
         match advice {
           :send_van(station, dry_at) => <VanAdvice station={station} dry_at={dry_at}/>
           :reopen(street) => <StreetAdvice street={street}/>
+          :remind(street, is_clear) => <Reminder street={street} is_clear={is_clear}/>
           :search(leg, stopped) => <SearchAdvice leg={leg} stopped={stopped}/>
         }
       }
@@ -106,6 +107,35 @@ view StreetAdvice(street: Street) {
       "It's clear, and promised by {time_of_day(street.promised)}."
     </p>
     <button class="primary" on.click={rehearsal.give(:reopen(street))}>"Reopen street"</button>
+  </li>
+}
+
+view Reminder(street: Street, is_clear: Bool) {
+  live late = rehearsal.now - street.promised
+
+  <li class="advice reminder" class.tone-caution={@late <= 0} class.tone-trouble={@late > 0}>
+    <Icon name={icons.alarm_clock}/>
+    <p>
+      <strong>
+        if @late < 0 {
+          "{street.label} is promised in {span(-@late)}"
+        } else if @late == 0 {
+          "{street.label} is promised now"
+        } else {
+          "{street.label} is {span(@late)} late"
+        }
+      </strong>
+      if is_clear {
+        "It's clear, and promised by {time_of_day(street.promised)}."
+      } else if rehearsal.desk.vehicle_reaches(street.to) is some(minute) {
+        "It can't reopen until the closing vehicle clears it, at {time_of_day(minute)}."
+      } else {
+        "It can't reopen while the closing vehicle is on hold."
+      }
+    </p>
+    if is_clear {
+      <button class="primary" on.click={rehearsal.give(:reopen(street))}>"Reopen street"</button>
+    }
   </li>
 }
 

@@ -1,5 +1,5 @@
 import test_tabs { BrowserTab, css, open_tab, wait }
-import ../helpers { clock, open_at, open_saved, run_to, text_of }
+import ../helpers { clock, open_at, open_mild_at, open_saved, run_to, text_of }
 
 with test_tabs
 
@@ -58,7 +58,7 @@ test "the clock waits at each decision, and goes on once it's made" {
   wait(5s)
   expect clock(tab) == "10:54"
   expect text_of(tab, ".advice strong")
-    == "Ropewalk can reopen | Chapel Hill can reopen | Search 15–20 km"
+    == "Ropewalk is 29 min late | Chapel Hill can reopen | Search 15–20 km"
 }
 
 test "the console can be left to decide" {
@@ -236,4 +236,103 @@ test "the heat warning counts as one of the box's items" {
   tab = open_saved("\{\"orders\": [{holds}], \"minute\": 555\}")
   expect tab.count(css(".heat-warning")) == 1 and tab.count(css(".advice")) == 2
   expect tab.is_visible("Show 1 more")
+}
+
+test "a reminder counts down in amber, and then up in red" {
+  set_time_limit(120s)
+  tab = open_mild_at(9 * 60 + 34)
+  tab.type("When there's a decision", "Keep running")
+  expect text_of(tab, ".advice.tone-clear strong") == "Harbor Parade can reopen"
+  expect tab.count(css(".advice")) == 1
+  for (time, tone, words) in [
+    ("09:35", "caution", "is promised in 10 min"),
+    ("09:44", "caution", "is promised in 1 min"),
+    ("09:45", "caution", "is promised now"),
+    ("09:46", "trouble", "is 1 min late"),
+  ] {
+    run_to(tab, time)
+    expect text_of(tab, ".advice strong, .advice button") == "Harbor Parade {words} | Reopen street"
+    expect tab.count(css(".advice.tone-{tone}")) == 1
+    expect tab.count(css(".advice.tone-caution.tone-trouble")) == 0
+  }
+}
+
+test "reminders keep course order, between a van and a search, and count as items" {
+  set_time_limit(120s)
+  tab = open_at(11 * 60 + 40)
+  expect tab.texts(css(".advice strong")) == [
+    "Observatory is running dry now",
+    "Harbor Parade is 1 h 55 late",
+    "Ropewalk is 1 h 15 late",
+    "Chapel Hill is 30 min late",
+    "North Bridge can reopen",
+    "Search 20–25 km",
+  ]
+  expect text_of(tab, ".more") == "Show 4 more"
+
+  tab.type("When there's a decision", "Keep running")
+  run_to(tab, "11:45")
+  expect tab.count(css(".advice")) == 6
+  expect text_of(tab, ".advice:nth-child(5) strong") == "North Bridge is promised in 10 min"
+}
+
+test "the console reopens each street that it reminds of, once, when it's left to decide" {
+  set_time_limit(120s)
+  tab = open_at(11 * 60 + 40)
+  tab.type("When there's a decision", "Decide for me")
+  run_to(tab, "11:42")
+  tab.click("Log")
+  expect tab.texts(css(".log .minute, .log .order"))
+      .chunks(2)
+      .map(line => line.join(" "))
+      .filter(line => line.contains("Reopened"))
+    == [
+      "11:40 Reopened Harbor Parade",
+      "11:40 Reopened Ropewalk",
+      "11:40 Reopened Chapel Hill",
+      "11:40 Reopened North Bridge",
+    ]
+}
+
+// The mild morning, with the closing vehicle kept at the start.
+fn open_with_vehicle_held(minute: Minute) -> BrowserTab {
+  (plan, hold) =
+    (`{"morning": "mild", "seed": 1}`, `{"minute": 470, "order": {"change_gear": "hold"}}`)
+  open_saved("\{\"plan\": {plan}, \"orders\": [{hold}], \"minute\": {minute}\}")
+}
+
+test "a street that the closing vehicle hasn't driven has its reminder, but isn't offered" {
+  set_time_limit(120s)
+  tab = open_with_vehicle_held(9 * 60 + 45)
+  expect text_of(tab, ".reminder")
+    == "Harbor Parade is promised now It can't reopen while the closing vehicle is on hold."
+  tab.click("Streets")
+  tab.click("Fast")
+  tab.type("When there's a decision", "Keep running")
+  run_to(tab, "09:58")
+  expect text_of(tab, ".reminder p")
+    == "Harbor Parade is 13 min late It can't reopen until the closing vehicle clears it, at 09:59."
+  expect not tab.is_visible("Reopen street")
+
+  run_to(tab, "09:59")
+  expect text_of(tab, ".reminder p")
+    == "Harbor Parade is 14 min late It's clear, and promised by 09:45."
+  tab.click("Reopen street")
+  expect tab.count(css(".reminder")) == 0 and tab.count(css(".curb.open")) == 1
+}
+
+test "a reminder that can't be taken yet doesn't hold up the advice after it" {
+  set_time_limit(120s)
+  tab = open_with_vehicle_held(9 * 60 + 52)
+  expect text_of(tab, ".advice strong") == "Harbor Parade is 7 min late | Search 10–15 km"
+  if each("key", "habit") == "key" {
+    tab.press("a")
+  } else {
+    tab.type("When there's a decision", "Decide for me")
+    tab.click("Run")
+  }
+
+  tab.click("Log")
+  expect tab.texts(css(".log .order"))[1] == "Sent an aid team to search 10–15 km"
+  expect text_of(tab, ".reminder strong") == "Harbor Parade is 7 min late"
 }

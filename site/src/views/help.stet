@@ -3,6 +3,7 @@ import icons { Icon }
 import widgets/dialog
 import widgets/shortcuts { Command }
 import ../rehearsal { Speed }
+import ../rules/advice { first_order }
 
 type Action = toggle_clock | take_advice | set_speed(Speed) | show_help
 
@@ -22,7 +23,7 @@ pub fn hear_key(event: KeyEvent) {
   if event.repeat { return }
   match (@listener.press(event, commands) else return) {
     :toggle_clock => rehearsal.toggle_clock()
-    :take_advice => rehearsal.give(rehearsal.advice.first()?.order() else return)
+    :take_advice => rehearsal.give(first_order(rehearsal.advice) else return)
     :set_speed(speed) => rehearsal.set_speed(speed)
     :show_help => open()
   }

@@ -75,10 +75,14 @@ fn curbs(tab: BrowserTab, class: Str) -> List<Street> {
   Street.all.filter(it => tab.count(css(".curb.{class}[d='{stretch(it.from, it.to)}']")) == 1)
 }
 
-fn expect_offers(tab: BrowserTab, streets: [Street]) {
+fn expect_offers(tab: BrowserTab, streets: [Street], minute: Int) {
   expect curbs(tab, "offered") == streets and curbs(tab, "open").is_empty()
   expect Street.all.filter(it => tab.is_visible("Reopen {it.label}")) == streets
-  expect Street.all.filter(it => tab.is_visible("{it.label} can reopen")) == streets
+  expect Street.all.filter(it => tab.is_visible("{it.label} can reopen"))
+    == streets.filter(it => minute < it.promised - 10)
+  reminders = tab.texts(css(".reminder:has(button) strong"))
+  expect Street.all.filter(it => reminders.any(words => words.starts_with(it.label)))
+    == streets.filter(it => minute >= it.promised - 10)
 }
 
 test "the map, the list and the advice offer each street in the minute that the vehicle clears it" {
@@ -90,9 +94,9 @@ test "the map, the list and the advice offer each street in the minute that the 
     // It leaves at 08:55, and goes 250 meters a minute.
     cleared = 8 * 60 + 55 + street.to.ceil_div(250)
     run_to(tab, time_of_day(cleared - 1))
-    expect_offers(tab, Street.all[..i])
+    expect_offers(tab, Street.all[..i], cleared - 1)
     run_to(tab, time_of_day(cleared))
-    expect_offers(tab, Street.all[..i + 1])
+    expect_offers(tab, Street.all[..i + 1], cleared)
   }
 }
 
