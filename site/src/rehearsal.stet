@@ -1,6 +1,7 @@
 // The rehearsal that's on the screen, and the clock that drives it.
 import ./rules/advice { Advice, advise, first_order }
 import ./rules/clock { console_opens }
+import ./rules/course { Street }
 import ./rules/desk { Order }
 import ./rules/outlook
 import ./rules/race { Plan, Race, replay }
@@ -35,6 +36,9 @@ pub var part_minute = 0.0
 // Advice that the director has seen and run the clock past. It doesn't stop the clock again.
 var passed_over = Set<Order>()
 
+// A reminder is passed over apart from its order, so each stops the clock once, whichever is first.
+var reminded = Set<Street>()
+
 var prefers_console = false
 
 pub live desk = @race.desk
@@ -52,7 +56,12 @@ pub live advice: List<Advice> = if @has_begun {
   []
 }
 
-live has_new_advice = @advice.any(it => it.order() is some(order) and not @passed_over.has(order))
+live has_new_advice = @advice.any(is_new)
+
+fn is_new(item: Advice) -> Bool {
+  (item.order() is some(order) and not @passed_over.has(order))
+    or (item is :remind(street, _) and not @reminded.has(street))
+}
 
 pub fn give(order: Order) {
   if not @race.give(order) { return }
@@ -72,6 +81,7 @@ pub fn toggle_clock() {
 fn run() {
   for seen in @advice {
     if seen.order() is some(order) { @passed_over.add(order) }
+    if seen is :remind(street, _) { @reminded.add(street) }
   }
 
   @clock = :running
@@ -101,6 +111,7 @@ pub fn rewind(index: Int) {
 fn switch_to(take other: Race) {
   @race = other
   @passed_over.clear()
+  @reminded.clear()
   @prefers_console = false
   stop_clock(:paused)
 

@@ -53,7 +53,11 @@ test "the clock waits at each decision, and goes on once it's made" {
   expect clock(tab) == "10:08"
   expect text_of(tab, ".advice strong") == "Ropewalk can reopen | Search 15–20 km"
 
-  // Advice that's passed over stays on offer, but doesn't stop the clock again.
+  // Advice that's passed over stays on offer, and stops the clock only when its reminder begins.
+  tab.click("Run")
+  wait(5s)
+  expect clock(tab) == "10:15"
+  expect text_of(tab, ".advice strong") == "Ropewalk is promised in 10 min | Search 15–20 km"
   tab.click("Run")
   wait(5s)
   expect clock(tab) == "10:54"
@@ -335,4 +339,83 @@ test "a reminder that can't be taken yet doesn't hold up the advice after it" {
   tab.click("Log")
   expect tab.texts(css(".log .order"))[1] == "Sent an aid team to search 10–15 km"
   expect text_of(tab, ".reminder strong") == "Harbor Parade is 7 min late"
+}
+
+fn expect_wait(tab: BrowserTab, time: Str, items: Str) {
+  wait(10s)
+  expect clock(tab) == time and tab.is_visible("The clock is waiting for you")
+  expect text_of(tab, ".advice strong") == items
+}
+
+// Runs the mild morning past Harbor Parade's advice, and waits at its reminder.
+fn run_to_first_reminder() -> BrowserTab {
+  tab = open_mild_at(9 * 60 + 26)
+  tab.click("Run")
+  expect_wait(tab, "09:27", "Harbor Parade can reopen")
+  tab.click("Run")
+  expect_wait(tab, "09:35", "Harbor Parade is promised in 10 min")
+  tab
+}
+
+test "a reminder stops the clock once, though its street was passed over" {
+  set_time_limit(120s)
+  tab = run_to_first_reminder()
+  tab.click("Run")
+  expect_wait(tab, "09:52", "Harbor Parade is 7 min late | Search 10–15 km")
+}
+
+test "a clock that's told to keep running doesn't stop for a reminder" {
+  set_time_limit(120s)
+  tab = open_mild_at(9 * 60 + 27)
+  tab.type("When there's a decision", "Keep running")
+  run_to(tab, "09:53")
+  expect text_of(tab, ".reminder strong") == "Harbor Parade is 8 min late"
+}
+
+test "taking a reminder gives the usual order, and going back or reloading brings it back" {
+  set_time_limit(120s)
+  tab = run_to_first_reminder()
+  tab.click("Reopen street")
+  expect tab.count(css(".advice")) == 0 and tab.is_visible("Pause")
+  wait(1s)
+  expect clock(tab) > "09:35"
+  tab.click("Log")
+  expect text_of(tab, ".log .minute, .log .order") == "09:35 | Reopened Harbor Parade"
+
+  tab.click("Go back to before order 1")
+  tab.click(css("dialog button", text: "Go back"))
+  expect text_of(tab, ".advice strong") == "Harbor Parade is promised in 10 min"
+  tab.reload()
+  expect text_of(tab, ".advice strong") == "Harbor Parade is promised in 10 min"
+}
+
+test "after going back, a reminder that was run past stops the clock again" {
+  set_time_limit(120s)
+  tab = open_mild_at(9 * 60 + 30)
+  tab.click("Send a van to Guildhall, 10 min away")
+  for _ in 0..2 {
+    tab.click("Run")
+    expect_wait(tab, "09:35", "Harbor Parade is promised in 10 min")
+    tab.click("Run")
+    tab.click("Log")
+    tab.click("Go back to before order 1")
+    tab.click(css("dialog button", text: "Go back"))
+    tab.click("Water")
+    tab.click("Send a van to Guildhall, 10 min away")
+  }
+}
+
+test "when a reminder comes before the closing vehicle, the clock stops for each" {
+  set_time_limit(120s)
+  tab = open_with_vehicle_held(9 * 60 + 34)
+  tab.click("Run")
+  expect_wait(tab, "09:35", "Harbor Parade is promised in 10 min")
+  tab.click("Streets")
+  tab.click("Fast")
+  expect not tab.is_visible("Reopen street")
+  tab.click("Run")
+  expect_wait(tab, "09:49", "Harbor Parade is 4 min late")
+  expect tab.is_visible("Reopen street")
+  tab.click("Run")
+  expect_wait(tab, "09:52", "Harbor Parade is 7 min late | Search 10–15 km")
 }
