@@ -58,6 +58,10 @@ pub view Help() {
         "It picks up everyone whom it overtakes, so speeding it up costs finishers. The review comes when the last street is open, or at 17:00."
       </p>
       <p>
+        <strong>"A reminder keeps a street's promised time in view. "</strong>
+        "It's in Decisions from 10 minutes before that time until the street reopens, and turns red once the street is late. Its “Reopen street” button comes when the closing vehicle has passed."
+      </p>
+      <p>
         <strong>"Aid teams fetch runners who have stopped. "</strong>
         "From Runners, send one of the three to a leg between two mats. It gets there in 10 minutes, rides 250 meters a minute, and picks up those sitting by the road. It stops when its four seats are full or it reaches the next mat, and is free 10 minutes later."
       </p>

@@ -53,10 +53,10 @@ test "no shortcut does more for being held down" {
   }
 }
 
-test "the help covers the aid teams and the marks" {
+test "the help covers the reminders, the aid teams and the marks" {
   tab = open_tab("/")
   tab.click("How it works")
-  for words in ["Aid teams", "four seats", "“Likely stopped”", "“Not found”"] {
+  for words in ["A reminder", "Aid teams", "four seats", "“Likely stopped”", "“Not found”"] {
     expect tab.has_text(css(".help"), words)
   }
 }
