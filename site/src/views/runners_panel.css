@@ -11,3 +11,10 @@ dt, .guess { color: var(--muted-foreground) }
 dd { margin: 0 }
 .unread { color: var(--water) }
 .missing { color: var(--caution); font-weight: 600 }
+
+.list-frame { outline: none }
+
+/* Here the top bar stays over the page as it scrolls. */
+@media (max-width: 68rem) {
+  .list-frame { scroll-margin-top: 9rem }
+}

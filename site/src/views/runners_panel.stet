@@ -11,6 +11,9 @@ import ../rules/survey { locate, passage }
 
 var typed_bib = ""
 
+// Each time that the missing list is asked for, it turns back to its first page.
+var times_asked = 0
+
 // The runner whose card is open, and who is ringed on the map.
 pub live followed = runner_with(@typed_bib, rehearsal.desk.entries.size)
 
@@ -110,30 +113,48 @@ view MissingList() {
   ]
   live table = data_table.table(@rows, row => "{row.bib}", @columns, default_sort: "-overdue")
 
+  task turn_to_first_page {
+    restart on @times_asked
+
+    if @table.page_number > 1 { @table.show(@table.shown_query.with_page(1)) }
+  }
+
   <p class="hint">
     "A runner is missing when they're well overdue at their next mat, or the closing vehicle is in. "
     "They may have dropped out, slowed badly or passed the mat unread. They leave this list when a mat sees them, or their withdrawal is reported."
   </p>
-  <data_table.Table
-    table={@table}
-    label="Missing runners"
-    empty="Nobody is missing."
-    cards={false}
-    class="compact missing-list"
-  >
-    view cell(row, field) {
-      match field {
-        "bib" => <button class="link" aria-label="Follow bib {row.bib}" on.click={follow(row.bib)}>
-          "{row.bib}"
-        </button>
-        "name" => "{row.name}"
-        "mat" => "{mat_label(row.mat)}"
-        "mark" => if row.mark is some(mark) { <MarkName mark={mark}/> }
-        else => "{span(row.overdue)}"
+  <div id="missing" class="list-frame" tabindex="-1">
+    <data_table.Table
+      table={@table}
+      label="Missing runners"
+      empty="Nobody is missing."
+      cards={false}
+      class="compact missing-list"
+    >
+      view cell(row, field) {
+        match field {
+          "bib" => <button
+            class="link"
+            aria-label="Follow bib {row.bib}"
+            on.click={follow(row.bib)}
+          >
+            "{row.bib}"
+          </button>
+          "name" => "{row.name}"
+          "mat" => "{mat_label(row.mat)}"
+          "mark" => if row.mark is some(mark) { <MarkName mark={mark}/> }
+          else => "{span(row.overdue)}"
+        }
       }
-    }
-  </data_table.Table>
+    </data_table.Table>
+  </div>
   if @table.page_count > 1 { <data_table.Footer table={@table}/> }
+}
+
+pub fn show_missing_list() {
+  @times_asked += 1
+  Window.focus("missing")
+  Window.scroll_to("missing")
 }
 
 // Moving the focus scrolls the card into view.

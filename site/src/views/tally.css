@@ -16,6 +16,7 @@ dt { width: 100%; color: var(--muted-foreground); font-size: 0.85rem }
 dd { margin: 0 }
 .count { font-size: 1.6rem; font-weight: 700; line-height: 1.25 }
 .detail { color: var(--muted-foreground); font-size: 0.85rem }
+.link { color: inherit; font-size: inherit; text-decoration: underline }
 .missing { color: var(--caution) }
 
 @media (max-width: 40rem) {

@@ -1,4 +1,6 @@
 // The sum that always has to balance.
+import ./desk_tabs
+import ./runners_panel
 import ../rehearsal
 
 pub view TallyStrip() {
@@ -12,10 +14,17 @@ pub view TallyStrip() {
     <Figure label="Not yet accounted for" count={@tally.unaccounted}>
       <dd class="detail">
         "{rehearsal.crowd.placed.size.with_commas()} on the map, "
-        <span class.missing={@missing > 0}>"{@missing.with_commas()} missing"</span>
+        <button class="link" class.missing={@missing > 0} on.click={open_missing_list()}>
+          "{@missing.with_commas()} missing"
+        </button>
       </dd>
     </Figure>
   </dl>
+}
+
+fn open_missing_list() {
+  desk_tabs.open(:runners)
+  runners_panel.show_missing_list()
 }
 
 view Figure(label: Str, count: Int, children: view()) {
