@@ -7,22 +7,28 @@ import ./weather { Morning }
 
 fn advice_at(desk: Desk) -> List<Advice> { advise(desk, outlooks(desk), survey(desk).missing) }
 
-// Takes all of the console's advice, and looks for more every minute.
-fn follow_advice(edit race: Race) {
+// Takes all of the console's advice, and looks for more every minute. Returns whether any of it
+// was a reminder.
+fn follow_advice(edit race: Race) -> Bool {
+  var was_reminded = false
   while not race.is_over() {
-    if first_order(advice_at(race.desk)) is some(order) {
+    advice = advice_at(race.desk)
+    if advice.any(it => it is :remind(_, _)) { was_reminded = true }
+    if first_order(advice) is some(order) {
       expect race.give(order)
     } else {
       race.run_until(race.desk.now + 1)
     }
   }
+
+  was_reminded
 }
 
 fn turned_away(morning: Morning, green_holds: Int) -> Int {
   var race = Race(Plan { morning, seed: 1 })
   race.run_until(490)
   for _ in 0..green_holds { expect race.give(:delay(:green)) }
-  follow_advice(edit race)
+  _ = follow_advice(edit race)
   race.truth().tables.sum(water => water.turned_away())
 }
 
@@ -35,6 +41,17 @@ test "on a hot morning the vans can't keep up unless a wave is held" {
   set_time_limit(120s)
   expect turned_away(:hot, 0) > 0
   expect turned_away(:hot, 3) == 0
+}
+
+test "a day on which all advice is taken has no reminder, unless the vehicle is behind time" {
+  set_time_limit(120s)
+  var race = Race(Plan { morning: :hot, seed: 1 })
+  expect not follow_advice(edit race) and race.desk.now == 15 * 60 + 19
+
+  // At 90 meters a minute it's in at 16:44, and the last street reopens then.
+  var slow = Race(Plan { morning: :hot, seed: 1 }, size: 200)
+  expect slow.give(:change_gear(:slow))
+  expect follow_advice(edit slow) and slow.desk.now == 16 * 60 + 44
 }
 
 test "nothing is advised before the warning, or while every van is out" {

@@ -83,6 +83,18 @@ pub fn Fleet.trips_to(self, station: Station) -> List<Trip> {
   @trips.filter(trip => trip.station == station)
 }
 
+// How many vans reached this table in each minute that any did.
+pub fn Fleet.arrivals(self, station: Station, by: Minute) -> Map<Minute, Int> {
+  var vans = Map<Minute, Int>()
+  for trip in @trips {
+    if trip.station == station and trip.arrives() <= by {
+      vans.get_or_insert(trip.arrives(), 0) += 1
+    }
+  }
+
+  vans
+}
+
 pub spec fn Fleet.loads_delivered(self, station: Station, by: Minute) -> Int {
   @trips.count(trip => trip.station == station and trip.left + station.drive <= by)
 }

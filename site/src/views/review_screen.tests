@@ -65,6 +65,7 @@ test "the review tells what really happened" {
   // The van arrived 34 minutes into 310, at 4 km of 42.195, in a plot that's 1,140 by 360.
   expect attribute_of(tab, ".delivery", "cx") == "255"
     and attribute_of(tab, ".delivery", "cy") == "339.9"
+  expect tab.count(css(".van-count")) == 0
   expect tab.count(css("svg .shortage")) == real.tables.sum(water => water.shortages.size)
   expect tab.count(css("svg .late")) == 5
 
@@ -113,4 +114,20 @@ test "the review says who sat down, and what a search did for their waits" {
   tab.resize(390, 800)
   expect not tab.overflows_horizontally(css("html"))
     and not tab.overflows_horizontally(css(".sat-down"))
+}
+
+test "a hot day that's left to the console ends as it did, and shows vans that came together" {
+  set_time_limit(240s)
+  tab = open_saved(`{"minute": 470}`)
+  tab.click("Begin the rehearsal")
+  tab.type("When there's a decision", "Decide for me")
+  tab.click("20 min/s")
+  expect becomes_true(30s, () => tab.is_visible("Rehearse again"))
+  expect clock(tab) == "15:19"
+  expect tab.texts(css("header + .results .figure")) == ["628", "9 of 9", "5,492", "306", "20"]
+
+  // 08:42 and 09:46 are minutes 52 and 116 of 449. The Chapel is at 9 km, and the Tannery at 14.
+  expect text_of(tab, ".van-count[x='262'][y='297.2']") == "×2"
+  expect text_of(tab, ".van-count[x='424.5'][y='254.6']") == "×2"
+  expect tab.count(css(".van-count")) == 2
 }

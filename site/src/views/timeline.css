@@ -14,6 +14,7 @@ text { fill: var(--muted-foreground); font-size: 12.5px; dominant-baseline: cent
 .table-line { stroke: var(--water); stroke-opacity: 0.3; stroke-dasharray: 2 4 }
 .shortage { stroke: #ff3b3b; stroke-width: 8; stroke-linecap: round }
 .delivery { fill: var(--water); stroke: var(--panel); stroke-width: 1.5 }
+.van-count { fill: var(--water); stroke: var(--panel); stroke-width: 3; font-weight: 700; text-anchor: middle; paint-order: stroke }
 
 .legend { display: flex; flex-wrap: wrap; justify-content: center; gap: 0.25rem 1.5rem; margin: 0.5rem 0 0; padding: 0; color: var(--muted-foreground); font-size: 0.85rem; list-style: none }
 .legend li { display: flex; align-items: center; gap: 0.4rem; margin: 0 }

@@ -53,7 +53,7 @@ pub view Timeline(race: Race) {
   <ul class="legend">
     <li class="key-band">"Nine tenths of each wave"</li>
     <li class="key-shortage">"Table dry"</li>
-    <li class="key-delivery">"Van arrives"</li>
+    <li class="key-delivery">"Van arrives (×2 for two at once)"</li>
     <li class="key-vehicle">"Closing vehicle"</li>
     <li class="key-open">"Street open"</li>
     <li class="key-late">"Closed past its promised time"</li>
@@ -92,9 +92,8 @@ view TableLine(race: Race, station: Station) {
   for shortage in race.truth().table_at(station).shortages key shortage.from {
     <path class="shortage" d="M{x_of(race, shortage.from)} {@y}H{x_of(race, shortage.until)}"/>
   }
-  for i, trip in race.desk.fleet.trips_to(station) key i {
-    if trip.arrives() <= race.desk.now {
-      <circle class="delivery" cx={x_of(race, trip.arrives())} cy={@y} r="5"/>
-    }
+  for minute, vans in race.desk.fleet.arrivals(station, race.desk.now) {
+    <circle class="delivery" cx={x_of(race, minute)} cy={@y} r="5"/>
+    if vans > 1 { <text class="van-count" x={x_of(race, minute)} y={@y} dy="-13">"×{vans}"</text> }
   }
 }
