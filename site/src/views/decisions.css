@@ -15,6 +15,7 @@ li { display: flex; align-items: center; gap: 0.6rem; margin: 0; padding: 0.45re
 li p { flex: 1; margin: 0; color: var(--muted-foreground); font-size: 0.85rem; line-height: 1.35 }
 li strong { display: block; color: var(--tone); font-size: 1rem }
 li button { flex: none }
+.unbroken { white-space: nowrap }
 
 .search { --tone: var(--aid) }
 .heat-warning { --tone: var(--heat) }

@@ -118,11 +118,11 @@ view Reminder(street: Street, is_clear: Bool) {
     <p>
       <strong>
         if @late < 0 {
-          "{street.label} is promised in {span(-@late)}"
+          "{street.label} is promised in "<span class="unbroken">{span(-@late)}</span>
         } else if @late == 0 {
           "{street.label} is promised now"
         } else {
-          "{street.label} is {span(@late)} late"
+          "{street.label} is "<span class="unbroken">"{span(@late)} late"</span>
         }
       </strong>
       if is_clear {
