@@ -1,6 +1,6 @@
 // The decisions that the console puts in front of the director.
 import ./clock { Minute }
-import ./course { Leg, Station, Street, leg_count }
+import ./course { Leg, Station, Street, course_meters, leg_count }
 import ./desk { Desk, Order }
 import ./marks { likely_stopped }
 import ./outlook { Outlook }
@@ -30,13 +30,34 @@ pub fn Advice.order(self) -> Order? {
 }
 
 // The order of the first piece of advice that has one.
-pub fn first_order(advice: [Advice]) -> Order? { advice.filter_map(it => it.order()).first() }
+pub fn first_order(advice: [Advice]) -> Order? {
+  // A reminder that can't be taken yet holds up nothing.
+  claim (result is none) == (every it in advice { it is :remind(_, false) })
+
+  advice.first_where(it => it.order() is not none)?.order()
+}
 
 pub fn advise(desk: Desk, outlooks: [Outlook], missing: [Missing]) -> List<Advice> {
   // A street's reopening is advised just when it's on offer, with a reminder or without.
   claim every street: Street {
     (result.has(:reopen(street)) or result.has(:remind(street, true)))
       == desk.closure.offered().has(street)
+  }
+
+  // A street has a reminder from ten minutes before its promised time until it reopens.
+  claim every street: Street {
+    (result.has(:remind(street, true)) or result.has(:remind(street, false)))
+      == (desk.closure.reopened_at(street) is none and desk.now >= street.promised - 10)
+  }
+
+  // A van comes first, then the streets in course order, and then a search. Nothing comes twice.
+  claim every later in 0..result.size {
+    every earlier in 0..later { rank(result[earlier]) < rank(result[later]) }
+  }
+
+  // Nobody is told to let traffic onto a street that the closing vehicle has still to drive.
+  claim every it in result {
+    if it.order() is some(:reopen(street)) { street.to <= desk.closure.vehicle_meters }
   }
 
   // Nothing is advised that the desk would refuse.
@@ -64,6 +85,14 @@ pub fn advise(desk: Desk, outlooks: [Outlook], missing: [Missing]) -> List<Advic
 
   if neediest_leg(desk, missing) is some((leg, stopped)) { advice.push(:search(leg, stopped)) }
   advice
+}
+
+spec fn rank(advice: Advice) -> Int {
+  match advice {
+    :send_van(_, _) => -1
+    :reopen(street) | :remind(street, _) => street.from
+    :search(_, _) => course_meters
+  }
 }
 
 fn street_advice(desk: Desk, street: Street) -> Advice? {

@@ -85,6 +85,14 @@ pub fn Fleet.trips_to(self, station: Station) -> List<Trip> {
 
 // How many vans reached this table in each minute that any did.
 pub fn Fleet.arrivals(self, station: Station, by: Minute) -> Map<Minute, Int> {
+  claim every minute: Minute {
+    (result.get(minute) else 0) == @trips.count(
+      trip => trip.station == station and trip.left + station.drive == minute and minute <= by
+    )
+  }
+
+  claim every _, count in result { count > 0 }
+
   var vans = Map<Minute, Int>()
   for trip in @trips {
     if trip.station == station and trip.arrives() <= by {

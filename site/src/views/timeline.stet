@@ -94,6 +94,8 @@ view TableLine(race: Race, station: Station) {
   }
   for minute, vans in race.desk.fleet.arrivals(station, race.desk.now) {
     <circle class="delivery" cx={x_of(race, minute)} cy={@y} r="5"/>
-    if vans > 1 { <text class="van-count" x={x_of(race, minute)} y={@y} dy="-13">"×{vans}"</text> }
+    if vans > 1 {
+      <text class="van-count" x={x_of(race, minute)} y={@y} dy="-13">"×{vans}"</text>
+    }
   }
 }
