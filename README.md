@@ -25,7 +25,7 @@ there are more. On a phone it shows them all. Press `?` for help and the keys.
 - **Streets** sets the closing vehicle's speed, and reopens streets behind it. The vehicle picks up
   everyone whom it overtakes.
 - **Runners** sends aid teams, lists who is missing, and follows any bib from mat to mat. Press the
-  tally's count of the missing to go to the top of that list.
+  tally's count of the missing to go to the top of that list, on its first page.
 - **Log** goes back to just before any order, so that you can decide differently.
 
 The review comes when the last street reopens, or at 17:00. On a hot morning, the console's advice
@@ -93,6 +93,9 @@ These hold for every field of runners and any orders. The files are in site/src/
   whom a mat has read or who was reported as withdrawn. Nobody is counted as finished or withdrawn who
   isn't. Once the closing vehicle is in, every finisher and every reported withdrawal is counted, and
   only those who went home without a word are unaccounted for. (ledger.stet, race.stet, review.stet)
+- **A street has a reminder exactly from 10 minutes before its promised time until it reopens,** and no
+  street is in the advice twice. A van comes first, then the streets in course order, and then a search.
+  No advice has an order to reopen a street that the closing vehicle hasn't driven. (advice.stet)
 - The closing vehicle leaves 10 minutes after the last gun, and moves at the speed that's set. It picks
   up everyone still on the road whom it has overtaken, and nobody else. (desk.stet, field.stet, race.stet)
 - **A team picks up only runners who are really sitting where it has just ridden,** and leaves none of
@@ -120,7 +123,8 @@ These hold for every field of runners and any orders. The files are in site/src/
 - Waves keep their order, go at least 15 minutes apart and are at most an hour late. (waves.stet)
 - No van sets off before it has had time to drive out and back, and the depot never sends more loads
   than it has. A table's cups are always its opening stock and the loads that have reached it, less
-  those poured. (fleet.stet, water_table.stet, race.stet)
+  those poured. The timeline is given the true count of the vans that reached a table in each minute.
+  (fleet.stet, water_table.stet, race.stet)
 - A runner's projected pace doesn't depend on their entry form once two mats have read them, one after
   the other. (projection.stet)
 
@@ -158,10 +162,11 @@ anyone. Nor do they stop an estimate from comparing the whole radio with `==`, w
 - When a rehearsal ends, the review's other figures, going back, and saving, also with two tabs open.
   One test keeps a save from the first release, and fails if a change to the simulation alters its
   tally, its estimated cups or its streets.
+- A reminder's words, its color and its button, and that "Decide for me" goes past one with no button.
 - When the clock waits, that only advice on the screen can be taken or passed over, that a held key
   acts once, and that changing the morning keeps the orders.
 - All that the page draws. The offers are read back for every street, and the missing list and the
-  cards late in a race.
+  cards late in a race. The way to the missing list is tried at four sizes of screen.
 
 The runners, the weather and the city are made up, and the model isn't fitted to any real race.
 
