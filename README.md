@@ -81,56 +81,63 @@ Some runners who drop out sit by the road until they're picked up. Three aid tea
 These hold for every field of runners and any orders. The files are in site/src/rules.
 
 - **A runner seen at a later mat is never listed as missing at an earlier one,** in the list or on
-  their card. That's true of what the mats really saw, since each read reaches the ledger in the minute
-  that it's made, and it's true in whatever order the reads came. Everyone who is unaccounted for is
-  either on the map or missing, just once, as their card says. Once the closing vehicle is in, they're
-  all missing. (survey.stet, race.stet)
+  their card. A mat's read reaches the console in the minute that it's made. Everyone who is unaccounted
+  for is either placed on the course or missing, just once, as their card says. Once the closing vehicle
+  is in, they're all missing. (survey.stet, race.stet)
 - **A street is offered for reopening exactly when the closing vehicle has driven all of it** and it's
-  still closed, and no other street can be reopened. No simulated runner is then in a pen, or on the road
-  anywhere before that street's end, and the estimate counts nobody on it. (closure.stet, race.stet,
-  survey.stet)
+  still closed, and no other street can be reopened. No simulated runner is then waiting to start, or on
+  the road anywhere before that street's end, and the estimate counts nobody on it. (closure.stet,
+  race.stet, survey.stet)
 - **Starters equal finishers, known withdrawals and runners not yet accounted for.** A starter is anyone
-  whom a mat has read or who was reported as withdrawn. Nobody is counted as finished or withdrawn who
-  isn't. Once the closing vehicle is in, every finisher and every reported withdrawal is counted, and
-  only those who went home without a word are unaccounted for. (ledger.stet, race.stet, review.stet)
+  whom a mat has read or who was reported as withdrawn, so a runner with neither is in no count or list.
+  Nobody is counted as finished or withdrawn who isn't. Once the closing vehicle is in, every finisher
+  and every reported withdrawal is counted, and only those who went home without a word are unaccounted
+  for. (ledger.stet, race.stet, review.stet)
 - **A street has a reminder exactly from 10 minutes before its promised time until it reopens,** and no
   street is in the advice twice. A van comes first, then the streets in course order, and then a search.
-  No advice has an order to reopen a street that the closing vehicle hasn't driven. (advice.stet)
+  No advice offers to reopen a street that the closing vehicle hasn't driven. (advice.stet)
 - The closing vehicle leaves 10 minutes after the last gun, and moves at the speed that's set. It picks
   up everyone still on the road whom it has overtaken, and nobody else. (desk.stet, field.stet, race.stet)
 - **A team picks up only runners who are really sitting where it has just ridden,** and leaves none of
-  them while it has a seat free. Each is a known withdrawal in that minute, and nobody is picked up
-  twice. The teams' seats taken add up to the runners whom they've picked up. On a stretch, a team takes
-  the nearest first, and then goes by bib. (race.stet, field.stet)
-- A search goes exactly when a team is free, no search of that leg is still going, the closing vehicle
-  hasn't driven the whole leg, and the rehearsal isn't over. Only a team with four aboard stops short of
-  the next mat. No team is sent within 10 minutes of its last search's end. (teams.stet, desk.stet)
-- The teams' part of a minute changes no runner who isn't sitting, no table, no street and not the
-  closing vehicle. That a whole day then comes out the same is only tested. (race.stet)
-- A missing runner has just the mark that "Aid teams" gives, and no mark takes anyone off the missing
-  list: only a pickup lets a search do that. A search is advised just when and where that section
-  says. Working out when a runner was due is only tested. (marks.stet, advice.stet)
+  them while it has a seat free. It takes the nearest first, and then goes by bib. Each takes one seat
+  and is a known withdrawal in that minute, and nobody is picked up twice. (race.stet, field.stet)
+- A team can be sent to a leg exactly when one is free, no search of that leg is still going, the closing
+  vehicle hasn't driven the whole leg, and the rehearsal isn't over. Only a team with four aboard stops
+  short of the next mat. No team is sent within 10 minutes of its last search's end. (teams.stet,
+  desk.stet)
+- As the teams ride, they change no table, no street, no runner who isn't sitting, and not the closing
+  vehicle. That the rest of the day then comes out the same is only tested. (race.stet)
+- A missing runner has just the mark that "Aid teams" gives above, and no mark takes anyone off the
+  missing list. A search is advised whenever a team could go to a runner marked "Likely stopped", and
+  for the leg with the most of them. (marks.stet, advice.stet)
 - Those who sat down equal those picked up by teams, those picked up by the closing vehicle and those
   never reached. (review.stet)
 - An order does what it says and nothing else, and one that's refused changes nothing. Short of going
   back or starting over, nothing undoes a reopening or its time, a gun, a van's trip, a search, a read
-  or a withdrawal. Time alone holds no wave, sends no van or team, changes no gear and reopens no
-  street. (desk.stet, race.stet)
+  or a withdrawal. Without an order, from you or from "Decide for me", no wave is held, no van or team
+  is sent, no street reopens, and the closing vehicle keeps its speed. (desk.stet, race.stet)
 - The page starts over or goes back only after it has asked, and been told yes. (site/src/app.stet)
-- The streets that are counted as going to be late are just those that are still closed and can't
-  reopen by their promised time. Working out when the vehicle will reach them is only tested.
-  (traffic.stet)
+- The count of streets that will reopen late is of just those that are still closed, and can't reopen
+  by their promised time at the closing vehicle's present speed. (traffic.stet)
 - Waves keep their order, go at least 15 minutes apart and are at most an hour late. (waves.stet)
-- No van sets off before it has had time to drive out and back, and the depot never sends more loads
-  than it has. A table's cups are always its opening stock and the loads that have reached it, less
-  those poured. The timeline is given the true count of the vans that reached a table in each minute.
-  (fleet.stet, water_table.stet, race.stet)
-- A runner's projected pace doesn't depend on their entry form once two mats have read them, one after
-  the other. (projection.stet)
+- No van sets off again before it has had time to drive out and back, and the depot never sends more
+  loads than it has. A table's real cups are always its opening stock and the loads that have reached
+  it, less those poured. The cups on the console are an estimate, which is only tested. The count of
+  the vans that reached a table in each minute is right. (fleet.stet, water_table.stet, race.stet)
+- Once two mats have read a runner, their projected pace doesn't depend on their entry form.
+  (projection.stet)
 
-The proofs stop at the values that the views are handed, and say nothing of a call that panics. They
-take the course's distances and the vans' driving times from course.stet. They don't say that anyone
-is listed as missing before the closing vehicle is in, or how far a runner goes in a minute.
+The proofs leave these out:
+
+- **The screen and the clock.** They cover the figures and the advice, but not how those are drawn, or
+  whether the clock stops for them. REVIEWS.md has a case in which it doesn't stop.
+- **Reloads and other tabs.** They cover a rehearsal while its page stays open. A reload while the clock
+  runs can take it back a few minutes, to before a gun or a read, though it keeps the orders.
+- **Estimated times,** such as when a runner is due at a mat, or the closing vehicle at a street's end.
+  So they don't say that anyone is listed as missing before the closing vehicle is in.
+- **The course and the runners' speeds.** They take the distances, the promised times and the vans'
+  driving times from course.stet as given, and don't say how far a runner goes in a minute.
+- **Crashes.** They say nothing of code that stops with an error.
 
 ### Checked by the compiler
 
