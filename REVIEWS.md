@@ -57,3 +57,46 @@ The cases have the first field of runners (seed 1), unless they name another.
   starter. One field in the 400 that I tried had such a runner at 09:20.
 - **A time can be past midnight.** Hold the closing vehicle at the start, and set it to Slow at 16:55.
   Streets and High Street's reminder say "at 24:44", though the rehearsal ends at 17:00.
+
+## 2027-01-09, a second look, at 4924de1
+
+The code is as it was for the review above, so I didn't try its findings again. In Chromium, I tried the
+scorching morning, the sorting of the missing list and the review's tables, paging and slow clicks while
+the clock runs, a held Enter, double clicks and taps where a dialog's "Go back" opens over the log's,
+scrolling by touch over the map, short and sideways screens, the browser's Back button, and a processor
+six times slower. I went back 17 times in two days, and each time the console matched a fresh load of
+that moment. Played on, both days gave the same review again. Apart from the page, I compared the
+estimates with the real runners over some 90 days, with held waves and a brisk or held closing vehicle.
+
+The cases have the first field of runners (seed 1).
+
+### Bugs
+
+I found no new one, beyond a slip of grammar. On the warm morning at 10:00 with no orders, Streets says
+"overtakes about 1 runner, who have to withdraw".
+
+### For the owner to decide
+
+- **Passing one table over hides the next table's need until it's too late.** On the hot morning, with
+  "Wait for me", take all the advice but Brewery's. Brewery is the only van advised from 09:28, though a
+  van is free. The clock first stops for Observatory at 11:02: it "runs dry by 11:09", and a van "arrives
+  at 11:34". The help does say that one van is advised at a time.
+- **The count that the closing vehicle will overtake can be far out, and nothing says so.** With no
+  orders, at 10:00 Streets says "about 1 runner" on the warm morning, and the vehicle takes 237. On the
+  hot one it says 33, and takes 474. It can be too high as well: on the warm morning, with the advice
+  taken and Brisk chosen at 08:10, the estimate is 614, and it takes 412.
+- **A search can be advised that can't find anyone.** Leave the scorching morning to "Decide for me". At
+  13:21 the advice is "Search 25–30 km", with the closing vehicle at 29.2 km, so the leg is cleared before
+  the team gets there. That team is out for 40 minutes and finds nobody, while those on the two legs ahead
+  come back full. It follows README.md's rule. Most of the days that I played on the advice had such a
+  search.
+- **"Not found" can mark someone who is sitting by the road.** In that same day, bib 2931 passes the
+  30 km mat unread, and sits down at 34.4 km at 11:44. At 12:48 their card says "Not found", after a
+  search of 25–30 km. From then on they count toward no leg's advice, and they wait until 14:09.
+- **The chart says "Nobody is on the course." while runners sit beside it.** On the hot morning, hold the
+  closing vehicle at the start. At 16:40 it says so, with 218 listed as missing, of whom 169 are sitting.
+- **"Try different runners" can't be undone.** Its question says only that the orders will be lost. But
+  the page never shows which field it has, and has no way back to the last one, or to the first.
+- **The keys stop working after a choice of "When there's a decision".** The focus stays on that list, and
+  P, A and the keys for speed do nothing until it's moved. The help doesn't say so.
+- **On a touch screen 320 wide, the page scrolls sideways,** and the help button is off its edge.
