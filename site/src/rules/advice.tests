@@ -2,6 +2,7 @@ import ./helpers { desk_of, wait_until }
 import ./marks { mark_of }
 import ./outlook { outlooks }
 import ./race { Plan, Race }
+import ./review { sitters, waits }
 import ./survey { locate, survey }
 import ./weather { Morning }
 
@@ -145,6 +146,26 @@ test "teams are advised for the legs with the most, the earlier first, until the
   expect searches_advised(desk).is_empty()
   wait_until(edit desk, 629)
   expect searches_advised(desk) == [:search(1, 1)]
+}
+
+test "a leg is advised until the last minute in which a team would beat the closing vehicle" {
+  var race = Race(Plan { morning: :mild, seed: 1 })
+  race.run_until(11 * 60 + 26)
+  expect race.desk.vehicle_reaches(20_000) == 11 * 60 + 57
+  expect searches_advised(race.desk) == [:search(3, 4)]
+  race.run_until(11 * 60 + 27)
+  expect searches_advised(race.desk) == [:search(4, 2)]
+  expect likely_stopped(race.desk, survey(race.desk).missing, 3) == 4
+}
+
+test "every search that's advised on the scorching morning picks someone up" {
+  set_time_limit(120s)
+  var race = Race(Plan { morning: :scorching, seed: 1 })
+  _ = follow_advice(edit race)
+  expect race.desk.teams.searches.filter(search => search.aboard == 0) == []
+  expect race.desk.teams.searches.size == 24
+  expect sitters(race).count == 106 and sitters(race).by_teams == 87
+  expect waits(race).longest == 2 * 60 + 31
 }
 
 fn streets_advised(desk: Desk) -> List<Advice> { advise(desk, [], []) }

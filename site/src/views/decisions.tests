@@ -206,6 +206,17 @@ test "a search is advised after the vans and streets, and says for how many" {
     == "Search 15–20 km 3 runners have likely stopped there."
 }
 
+test "a leg that the closing vehicle will finish first is advised only once that's held" {
+  set_time_limit(120s)
+  tab = open_mild_at(9 * 60 + 13)
+  expect tab.count(css(".advice")) == 0
+  tab.click("Runners")
+  expect tab.is_enabled("Search Start–5 km") and tab.texts(css(".legs .stopped"))[0] == "1"
+  tab.click("Streets")
+  tab.click("Hold")
+  expect text_of(tab, ".advice strong") == "Search Start–5 km"
+}
+
 fn is_last_item_in_view(tab: BrowserTab) -> Bool {
   (list, item) =
     (tab.bounding_box(css(".decisions ul")), tab.bounding_box(css(".advice:last-child")))
