@@ -1,6 +1,6 @@
 // The decisions that the console puts in front of the director.
 import ./clock { Minute }
-import ./course { Leg, Station, Street, course_meters, leg_count }
+import ./course { Leg, Station, Street, course_meters, leg_count, mat_meters }
 import ./desk { Desk, Order }
 import ./marks { likely_stopped }
 import ./outlook { Outlook }
@@ -65,6 +65,11 @@ pub fn advise(desk: Desk, outlooks: [Outlook], missing: [Missing]) -> List<Advic
     if it.order() is some(order) { desk.allows(order) }
   }
 
+  // No search is advised for a leg that the closing vehicle would finish no later than the team.
+  claim every it in result {
+    if it is :search(leg, _) { is_ahead_at_far_mat(desk, leg) }
+  }
+
   // A search comes last, and is advised whenever a team could go to someone who has likely stopped.
   claim every i, it in result { it is not :search(_, _) or i == result.size - 1 }
   claim match result.last() {
@@ -100,6 +105,14 @@ fn street_advice(desk: Desk, street: Street) -> Advice? {
   is_clear = desk.closure.is_offered(street)
   if desk.now >= street.promised - reminder_lead { return some(:remind(street, is_clear)) }
   if is_clear { some(:reopen(street)) } else { none }
+}
+
+// When a team that's sent now reaches the far mat, the closing vehicle is still short of it.
+spec fn is_ahead_at_far_mat(desk: Desk, leg: Leg) -> Bool {
+  team_arrives = desk.now + (if leg == 8 { 19 } else { 30 })
+  minutes_driven = max(team_arrives - max(desk.now, desk.schedule.gun(:gold) + 10), 0)
+  desk.closure.vehicle_meters + desk.closure.gear.meters_a_minute * minutes_driven
+    < mat_meters(leg + 1)
 }
 
 // No leg that a team could be sent to has more who have likely stopped, and no earlier one as many.

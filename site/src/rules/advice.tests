@@ -1,4 +1,6 @@
+import ./closure { Gear }
 import ./helpers { desk_of, wait_until }
+import ./ledger { Sighting }
 import ./marks { mark_of }
 import ./outlook { outlooks }
 import ./race { Plan, Race }
@@ -156,6 +158,25 @@ test "a leg is advised until the last minute in which a team would beat the clos
   race.run_until(11 * 60 + 27)
   expect searches_advised(race.desk) == [:search(4, 2)]
   expect likely_stopped(race.desk, survey(race.desk).missing, 3) == 4
+}
+
+// This sends the team and lets the clock run, so it shares no sum with the advice or its claims.
+test "in any gear and at any minute, a leg is advised just if its team would finish first" {
+  set_time_limit(120s)
+  (leg, gear, holds) = (each(0, 4, 8), Gear.all[each(0..Gear.all.size)], each(0, 12))
+  var desk = desk_of(1)
+  for _ in 0..holds { expect desk.obey(:delay(:gold)) }
+  _ = desk.obey(:change_gear(gear))
+  missing = [
+    Missing { runner: 0, mat: leg + 1, due: 0, last_seen: Sighting { mat: leg, second: 0 } },
+  ]
+  while desk.now < 17 * 60 {
+    var tried = copy desk
+    is_sent = tried.obey(:search(leg))
+    while tried.teams.search_of(leg, tried.now) is not none { tried.pass_a_minute(:mild) }
+    expect advise(desk, [], missing).has(:search(leg, 1)) == (is_sent and not tried.has_driven(leg))
+    desk.pass_a_minute(:mild)
+  }
 }
 
 test "every search that's advised on the scorching morning picks someone up" {
