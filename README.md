@@ -68,8 +68,10 @@ Some runners who drop out sit by the road until they're picked up. Three aid tea
   due time has finished their leg with a seat to spare. Their leg ends at the mat where they're missing.
   Otherwise it's "Likely stopped" once they're 45 minutes overdue.
 - **The advice** is to search the leg with the most runners marked "Likely stopped", of those that a
-  team could be sent to now. The earlier leg wins a tie. It comes after the other advice, and stops the
-  clock as a van's does. Once a team has been sent, where the next should go is a new question.
+  team could be sent to now and would finish in time. In time means that, riding all of the leg, it
+  would reach the far mat in an earlier minute than the closing vehicle at its present speed. A vehicle
+  on hold never gets there. The earlier leg wins a tie. It comes after the other advice, and stops the
+  clock as a van's does. A team can still be sent by hand to a leg that it wouldn't finish in time.
 - **The review** counts those who sat down, and who picked them up. A wait runs from the first clock
   minute that finds a runner sitting until their pickup, or the rehearsal's end. The longest wait, and
   the number over an hour, are shown beside those of the same rehearsal with its searches left out.
@@ -108,8 +110,10 @@ These hold for every field of runners and any orders. The files are in site/src/
 - As the teams ride, they change no table, no street, no runner who isn't sitting, and not the closing
   vehicle. That the rest of the day then comes out the same is only tested. (race.stet)
 - A missing runner has just the mark that "Aid teams" gives above, and no mark takes anyone off the
-  missing list. A search is advised whenever a team could go to a runner marked "Likely stopped", and
-  for the leg with the most of them. (marks.stet, advice.stet)
+  missing list. (marks.stet)
+- **No search is advised for a leg that the closing vehicle, at its present speed, would finish before
+  the team or in the same minute.** One is advised whenever a team could go to any other leg with a
+  runner marked "Likely stopped", and for the one of those with the most. (advice.stet)
 - Those who sat down equal those picked up by teams, those picked up by the closing vehicle and those
   never reached. (review.stet)
 - An order does what it says and nothing else, and one that's refused changes nothing. Short of going

@@ -5,6 +5,7 @@ import ./desk { Desk, Order }
 import ./marks { likely_stopped }
 import ./outlook { Outlook }
 import ./survey { Missing }
+import ./teams { minutes_to_search }
 
 // A smaller shortage is within the estimate's error, and isn't worth a van.
 const least_cups_to_save = 25
@@ -70,12 +71,13 @@ pub fn advise(desk: Desk, outlooks: [Outlook], missing: [Missing]) -> List<Advic
     if it is :search(leg, _) { is_ahead_at_far_mat(desk, leg) }
   }
 
-  // A search comes last, and is advised whenever a team could go to someone who has likely stopped.
+  // A search comes last, and is advised whenever a team could go in time to someone who has likely
+  // stopped.
   claim every i, it in result { it is not :search(_, _) or i == result.size - 1 }
   claim match result.last() {
     some(:search(leg, stopped)) => is_neediest(desk, missing, leg, stopped)
     else => every leg: Leg {
-      not desk.allows(:search(leg)) or likely_stopped(desk, missing, leg) == 0
+      not can_search_in_time(desk, leg) or likely_stopped(desk, missing, leg) == 0
     }
   }
 
@@ -115,10 +117,14 @@ spec fn is_ahead_at_far_mat(desk: Desk, leg: Leg) -> Bool {
     < mat_meters(leg + 1)
 }
 
-// No leg that a team could be sent to has more who have likely stopped, and no earlier one as many.
+spec fn can_search_in_time(desk: Desk, leg: Leg) -> Bool {
+  desk.allows(:search(leg)) and is_ahead_at_far_mat(desk, leg)
+}
+
+// No leg that can be searched in time has more who have likely stopped, and no earlier one as many.
 spec fn is_neediest(desk: Desk, missing: [Missing], leg: Leg, stopped: Int) -> Bool {
   stopped > 0 and stopped == likely_stopped(desk, missing, leg) and every other: Leg {
-    if desk.allows(:search(other)) {
+    if can_search_in_time(desk, other) {
       likely_stopped(desk, missing, other) <= (if other < leg { stopped - 1 } else { stopped })
     }
   }
@@ -127,12 +133,17 @@ spec fn is_neediest(desk: Desk, missing: [Missing], leg: Leg, stopped: Int) -> B
 fn neediest_leg(desk: Desk, missing: [Missing]) -> (Leg, Int)? {
   var neediest: (Leg, Int)? = none
   for leg in 0..leg_count {
-    if not desk.can_search(leg) { continue }
+    if not desk.can_search(leg) or not would_beat_vehicle(desk, leg) { continue }
     stopped = likely_stopped(desk, missing, leg)
     if stopped > (neediest?.1 else 0) { neediest = some((leg, stopped)) }
   }
 
   neediest
+}
+
+fn would_beat_vehicle(desk: Desk, leg: Leg) -> Bool {
+  vehicle_arrives = desk.vehicle_reaches(mat_meters(leg + 1)) else return true
+  desk.now + minutes_to_search(leg) < vehicle_arrives
 }
 
 // Of the tables that a van can still help, the one that it has to leave soonest for.

@@ -114,15 +114,22 @@ fn is_likely_stopped(desk: Desk, bib: Int) -> Bool {
   locate(desk, bib - 1) is :missing(missing) and mark_of(desk, missing) == :likely_stopped
 }
 
+fn with_vehicle_held(take desk: Desk) -> Desk {
+  expect desk.obey(:change_gear(:hold))
+  desk
+}
+
 test "a search is advised from the marks alone, and only where a team can go" {
   var race = Race(Plan { morning: :hot, seed: 1 })
   race.run_until(9 * 60 + 13)
-  expect searches_advised(race.desk).is_empty()
+  expect searches_advised(with_vehicle_held(race.desk)).is_empty()
   race.run_until(9 * 60 + 14)
   expect is_likely_stopped(race.desk, 952) and race.truth().runners[951].state == :running
-  expect searches_advised(race.desk) == [:search(0, 1)]
+  expect searches_advised(with_vehicle_held(race.desk)) == [:search(0, 1)]
+  expect searches_advised(race.desk).is_empty()
   race.run_until(9 * 60 + 28)
-  expect not is_likely_stopped(race.desk, 952) and searches_advised(race.desk).is_empty()
+  expect not is_likely_stopped(race.desk, 952)
+    and searches_advised(with_vehicle_held(race.desk)).is_empty()
 
   race.run_until(10 * 60 + 6)
   expect is_likely_stopped(race.desk, 4529)

@@ -39,7 +39,6 @@ test "the heat warning pauses the clock, which stays paused while vans are sent"
 test "the clock waits at each decision, and goes on once it's made" {
   set_time_limit(120s)
   tab = begin("Mild")
-  pass_over_search(tab, "09:13", "Start–5 km")
   wait(10s)
   expect clock(tab) == "09:27" and tab.is_visible("The clock is waiting for you")
   expect text_of(tab, ".advice strong") == "Harbor Parade can reopen"
@@ -88,8 +87,7 @@ test "a street that was passed over doesn't keep the clock waiting once a van is
   wait(2s)
   for _ in 0..3 { tab.click("Send van") }
   tab.click("Run")
-  pass_over_search(tab, "09:14", "Start–5 km")
-  wait(5s)
+  wait(10s)
   expect clock(tab) == "09:24"
   for _ in 0..2 { tab.click("Send van") }
   wait(1s)
@@ -104,21 +102,21 @@ test "a street that was passed over doesn't keep the clock waiting once a van is
 test "after starting over, advice that was passed over stops the clock again" {
   set_time_limit(120s)
   tab = begin("Mild")
-  pass_over_search(tab, "09:13", "Start–5 km")
-  wait(10s)
-  tab.click("Run")
-  tab.click("Start over")
-  tab.click(css("dialog button", text: "Start over"))
-  tab.click("Begin the rehearsal")
-  pass_over_search(tab, "09:13", "Start–5 km")
-  wait(10s)
-  expect clock(tab) == "09:27"
+  for _ in 0..2 {
+    expect_wait(tab, "09:27", "Harbor Parade can reopen")
+    tab.click("Run")
+    tab.click("Streets")
+    tab.click("Reopen Harbor Parade")
+    pass_over_search(tab, "09:52", "10–15 km")
+    tab.click("Start over")
+    tab.click(css("dialog button", text: "Start over"))
+    tab.click("Begin the rehearsal")
+  }
 }
 
 test "a clock that's waiting goes on when the console is left to decide" {
   set_time_limit(120s)
   tab = begin("Mild")
-  pass_over_search(tab, "09:13", "Start–5 km")
   wait(10s)
   expect tab.is_visible("The clock is waiting for you")
   tab.type("When there's a decision", "Decide for me")
@@ -160,11 +158,19 @@ test "only advice that's on the screen can be taken" {
   expect tab.count(css(".vans .out")) == shown
 }
 
+// The mild morning at 09:45, with nothing to decide until its first search.
+fn open_before_first_search() -> BrowserTab {
+  tab = open_mild_at(9 * 60 + 45)
+  tab.click("Reopen street")
+  tab
+}
+
 test "a clock that waits for a search goes on once the team is sent, by hand or not" {
   set_time_limit(120s)
-  tab = begin("Mild")
+  tab = open_before_first_search()
+  tab.click("Run")
   wait(10s)
-  expect clock(tab) == "09:13"
+  expect clock(tab) == "09:52"
     and tab.has_text(css(".advice"), "1 runner has likely stopped there.")
   match each("button", "key", "habit") {
     "button" => tab.click("Send team")
@@ -175,26 +181,28 @@ test "a clock that waits for a search goes on once the team is sent, by hand or 
   expect tab.is_visible("Pause") and tab.count(css(".advice")) == 0
   tab.click("Log")
   expect text_of(tab, ".log .minute, .log .order")
-    == "09:13 | Sent an aid team to search Start–5 km"
+    == "09:45 | Reopened Harbor Parade | 09:52 | Sent an aid team to search 10–15 km"
 }
 
 test "the console sends a team in the minute that it's advised, when it's left to decide" {
   set_time_limit(120s)
-  tab = open_saved(`{"plan": {"morning": "mild", "seed": 1}, "minute": 545}`)
+  tab = open_before_first_search()
   tab.type("When there's a decision", "Decide for me")
-  run_to(tab, "09:20")
+  run_to(tab, "09:59")
   tab.click("Log")
   expect text_of(tab, ".log .minute, .log .order")
-    == "09:13 | Sent an aid team to search Start–5 km"
+    == "09:45 | Reopened Harbor Parade | 09:52 | Sent an aid team to search 10–15 km"
 }
 
 test "a search that was passed over stops the clock again once a team has gone elsewhere" {
   set_time_limit(120s)
-  tab = begin("Mild")
-  pass_over_search(tab, "09:13", "Start–5 km")
+  tab = open_before_first_search()
+  tab.click("Run")
+  pass_over_search(tab, "09:52", "10–15 km")
+  pass_over_search(tab, "10:06", "15–20 km")
   tab.click("Runners")
   tab.click("Search 40 km–Finish")
-  pass_over_search(tab, "09:14", "Start–5 km")
+  pass_over_search(tab, "10:07", "15–20 km")
 }
 
 test "a search is advised after the vans and streets, and says for how many" {

@@ -67,7 +67,7 @@ pub view Help() {
       </p>
       <p>
         <strong>"A mark is only a guess. "</strong>
-        "A missing runner is “Likely stopped” once they're 45 minutes overdue, and the console advises searching the leg with the most of them. They're “Not found” if a team that was sent once they were due has ridden their leg with a seat to spare. Either way, they're still missing."
+        "A missing runner is “Likely stopped” once they're 45 minutes overdue, and the console advises searching the leg with the most of them, of those that a team would finish before the closing vehicle. They're “Not found” if a team that was sent once they were due has ridden their leg with a seat to spare. Either way, they're still missing."
       </p>
       <shortcuts.Sheet commands={commands}/>
       <footer><button on.click={@is_open = false}>"Close"</button></footer>
