@@ -2,7 +2,7 @@
 // the page is in views/.
 import widgets/dialog
 import ./rehearsal
-import ./rules/race { Race }
+import ./rules/race { Race, replay }
 import ./rules/radio { Radio }
 import ./rules/review { baseline, waits_without_searches }
 import ./saving { restore }
@@ -37,6 +37,9 @@ claim never uses Race.new except [
   baseline,
   waits_without_searches,
 ]
+
+// Whoever gives an order, it goes by the one function that reopens the question of the next.
+claim never uses Race.give except [rehearsal.give, replay]
 
 view Page() {
   <div class="app dark" on.keydown={hear_key(event)}>

@@ -1,5 +1,7 @@
-import test_tabs { BrowserTab, becomes_true, css }
-import ./helpers { clock, open_at, open_mild_at, text_of }
+import random
+import test_tabs { BrowserTab, becomes_true, css, wait }
+import ./helpers { clock, open_at, open_mild_at, race_at, text_of }
+import ./rules/closure { Gear }
 
 with test_tabs
 
@@ -71,4 +73,115 @@ test "advice that an order brings up stops the clock in that minute" {
   tab = open_mild_at(9 * 60 + 13)
   for button in ["Streets", "Run", "Hold"] { tab.click(button) }
   expect next_stop(tab) == "09:13 Search Start–5 km"
+}
+
+// A piece of advice that the clock was run past, and how many orders had been given by then.
+data Pass { item: Advice, orders: Int }
+
+// The same rehearsal, played apart from the page by someone who forgets nothing.
+data Director { race: Race, habit: Habit = :wait, passes: List<Pass> = [] }
+
+fn Director.advice(self) -> List<Advice> {
+  advise(@race.desk, outlook.outlooks(@race.desk), survey(@race.desk).missing)
+}
+
+fn Director.has_passed_over(self, item: Advice) -> Bool {
+  standing = @passes.filter(
+    pass => not @race.orders[pass.orders..].any(
+      since => (pass.item, since.order) is (:send_van(_, _), :send_van(_))
+        | (:search(_, _), :search(_))
+    )
+  )
+
+  if item is :remind(street, _)
+      and not standing.any(pass => pass.item is :remind(same, _) and same == street) {
+    return false
+  }
+
+  item.order() is none or standing.any(pass => pass.item.order() == item.order())
+}
+
+fn Director.unanswered(self) -> List<Advice> {
+  @advice().filter(item => not @has_passed_over(item))
+}
+
+fn Director.run(edit self) {
+  for item in @advice() { @passes.push(Pass { item, orders: @race.orders.size }) }
+  @let_console_decide()
+}
+
+fn Director.let_console_decide(edit self) {
+  while @habit == :take_advice and first_order(@advice()) is some(order) {
+    expect @race.give(order)
+  }
+}
+
+fn Director.catch_up(edit self, tab: BrowserTab) {
+  while clock.time_of_day(@race.desk.now) < clock(tab) {
+    if @habit == :wait { expect @unanswered() == [] }
+    @race.run_until(@race.desk.now + 1)
+    @let_console_decide()
+  }
+}
+
+fn Director.order_by_hand(edit self, tab: BrowserTab, panel: Str, button: Str, order: Order) {
+  tab.click(panel)
+  if @race.give(order) { tab.click(button) }
+}
+
+fn is_waiting(tab: BrowserTab) -> Bool { tab.is_visible("The clock is waiting for you") }
+
+fn Director.take_a_step(edit self, tab: BrowserTab, edit rng: random.Rng) {
+  match rng.below(12) {
+    0..=2 => {
+      chosen = if @habit == :wait { Habit.all[1 + rng.below(2)] } else { Habit.wait }
+      was_waiting = is_waiting(tab)
+      tab.type("When there's a decision", chosen.label)
+      @habit = chosen
+      if was_waiting { @run() }
+    }
+    3 | 4 if tab.is_visible("Run") => {
+      tab.click("Run")
+      @run()
+    }
+    5 if first_order(@advice()) is some(order) => {
+      tab.click(css(".advice:nth-child(1 of :has(.primary)) button"))
+      expect @race.give(order)
+    }
+    6 => match rng.below(4) {
+      0 => @order_by_hand(
+        tab,
+        "Water",
+        "Send a van to Guildhall, 10 min away",
+        :send_van(:guildhall),
+      )
+      1 => @order_by_hand(tab, "Runners", "Search 40 km–Finish", :search(8))
+      2 => {
+        gear = Gear.all[rng.below(4)]
+        @order_by_hand(tab, "Streets", gear.label, :change_gear(gear))
+      }
+      else => if tab.is_visible("Pause") { tab.click("Pause") }
+    }
+    else => wait(250ms)
+  }
+}
+
+test "whoever gives the orders, the clock waits for just the advice that wasn't passed over" {
+  set_time_limit(240s)
+  (seed, opens) = each((1, 495), (2, 560), (3, 620), (4, 720))
+  var rng = random.new(seed), director = Director { race: race_at(opens) }
+  tab = open_at(opens)
+  tab.click("20 min/s")
+  for _ in 0..150 {
+    director.take_a_step(tab, edit rng)
+    director.catch_up(tab)
+    if is_waiting(tab) {
+      expect director.habit == :wait and director.unanswered() != []
+    }
+  }
+
+  tab.click("Log")
+  expect tab.texts(css(".log .minute"))
+    == director.race.orders.map(given => clock.time_of_day(given.minute))
+  expect director.race.desk.now > opens + 60
 }
