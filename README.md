@@ -35,6 +35,12 @@ vans reached a table in the same minute, the review's timeline says how many.
 A rehearsal is kept in the browser across a reload. If several tabs are open, each runs and keeps its
 own. A new tab begins from the last to move, so that's the only one left once they're all closed.
 
+## When the clock waits
+
+- With "Wait for me", the clock never leaves a minute that has advice that you haven't passed over.
+  You pass over all that's in the box by pressing Run, or by telling a waiting clock not to wait.
+- Once a van or a team has gone, whoever sent it, where the next should go is a new question.
+
 ## Reminders
 
 From 10 minutes before its promised time until it reopens, a street has a reminder in Decisions.
@@ -134,7 +140,7 @@ These hold for every field of runners and any orders. The files are in site/src/
 The proofs leave these out:
 
 - **The screen and the clock.** They cover the figures and the advice, but not how those are drawn, or
-  whether the clock stops for them. REVIEWS.md has a case in which it doesn't stop.
+  whether the clock stops for them.
 - **Reloads and other tabs.** They cover a rehearsal while its page stays open. A reload while the clock
   runs can take it back a few minutes, to before a gun or a read, though it keeps the orders.
 - **Estimated times,** such as when a runner is due at a mat, or the closing vehicle at a street's end.
@@ -150,6 +156,7 @@ The proofs leave these out:
 - Only a table's shown status asks whether it has radioed that it's dry. (site/src/app.stet)
 - The estimates, marks and advice can't reach the page's race, play one of their own, or run the
   simulated runners. (package.stet)
+- Your orders and those of "Decide for me" all go by one function. (site/src/app.stet)
 - The page makes a new race only when it loads, starts over, goes back or changes the morning, and for
   the review's comparisons. (site/src/app.stet)
 
@@ -174,8 +181,10 @@ anyone. Nor do they stop an estimate from comparing the whole radio with `==`, w
   One test keeps a save from the first release, and fails if a change to the simulation alters its
   tally, its estimated cups or its streets.
 - A reminder's words, its color and its button, and that "Decide for me" goes past one with no button.
-- When the clock waits, that only advice on the screen can be taken or passed over, that a held key
-  acts once, and that changing the morning keeps the orders.
+- When the clock waits. Random directors switch between its choices and give orders by hand, and each
+  minute is compared with a model that remembers what they passed over.
+- That no advice can be taken or passed over during the briefing, that a held key acts once, and that
+  changing the morning keeps the orders.
 - All that the page draws. The offers are read back for every street, and the missing list and the
   cards late in a race. The way to the missing list is tried at four sizes of screen.
 

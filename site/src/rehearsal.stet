@@ -26,7 +26,7 @@ pub table Habit | label: Str {
 pub type ClockState = paused | running | waiting
 
 pub var race = saving.restore()
-pub var clock = ClockState.paused
+var is_paused = true
 pub var speed = Speed.normal
 pub var habit = Habit.wait
 
@@ -43,7 +43,7 @@ var prefers_console = false
 
 pub live desk = @race.desk
 pub live now = @race.desk.now
-pub live has_begun = @now > console_opens or @clock != :paused
+pub live has_begun = @now > console_opens or not @is_paused
 pub live is_over = @race.is_over()
 pub live shows_review = @is_over and not @prefers_console
 pub live crowd = survey(@race.desk)
@@ -56,7 +56,14 @@ pub live advice: List<Advice> = if @has_begun {
   []
 }
 
-live has_new_advice = @advice.any(is_new)
+// This follows from the advice, so however that comes up, the clock can't be running past it.
+pub live clock: ClockState = if @is_paused {
+  :paused
+} else if @habit == :wait and @advice.any(is_new) {
+  :waiting
+} else {
+  :running
+}
 
 fn is_new(item: Advice) -> Bool {
   (item.order() is some(order) and not @passed_over.has(order))
@@ -69,10 +76,9 @@ pub fn give(order: Order) {
   // Where the next van or team should go is a new question.
   if order is :send_van(_) { @passed_over.retain(other => other is not :send_van(_)) }
   if order is :search(_) { @passed_over.retain(other => other is not :search(_)) }
-  if @clock == :waiting and not @has_new_advice { @clock = :running }
 }
 
-pub fn pause() { @clock = :paused }
+pub fn pause() { @is_paused = true }
 
 pub fn toggle_clock() {
   if @clock == :running { pause() } else { run() }
@@ -84,15 +90,16 @@ fn run() {
     if seen is :remind(street, _) { @reminded.add(street) }
   }
 
-  @clock = :running
+  @is_paused = false
   if @habit == :take_advice { take_all_advice() }
 }
 
 pub fn set_speed(chosen: Speed) { @speed = chosen }
 
 pub fn set_habit(chosen: Habit) {
+  was_waiting = @clock == :waiting
   @habit = chosen
-  if @clock == :waiting { run() }
+  if was_waiting { run() }
 }
 
 pub fn set_morning(morning: Morning) {
@@ -113,7 +120,8 @@ fn switch_to(take other: Race) {
   @passed_over.clear()
   @reminded.clear()
   @prefers_console = false
-  stop_clock(:paused)
+  @part_minute = 0.0
+  pause()
 
   // The task below wouldn't notice a step back of less than ten minutes.
   saving.save(@race)
@@ -147,21 +155,12 @@ task run_clock {
 fn pass_a_minute() {
   forecast = copy @race.desk.forecast
   @race.run_until(@now + 1)
-  match @habit {
-    :wait if @race.desk.forecast != forecast => stop_clock(:paused)
-    :wait if @has_new_advice => stop_clock(:waiting)
-    :take_advice => take_all_advice()
-    else => return
-  }
-}
-
-fn stop_clock(state: ClockState) {
-  @clock = state
-  @part_minute = 0.0
+  if @habit == :wait and @race.desk.forecast != forecast { pause() }
+  if @habit == :take_advice { take_all_advice() }
+  if @clock != :running { @part_minute = 0.0 }
 }
 
 fn take_all_advice() {
-  while first_order(@advice) is some(order) {
-    if not @race.give(order) { return }
-  }
+  // Until the rehearsal is over, no advice is refused.
+  while not @is_over and first_order(@advice) is some(order) { give(order) }
 }

@@ -111,7 +111,7 @@ fn Director.run(edit self) {
 }
 
 fn Director.let_console_decide(edit self) {
-  while @habit == :take_advice and first_order(@advice()) is some(order) {
+  while @habit == :take_advice and not @race.is_over() and first_order(@advice()) is some(order) {
     expect @race.give(order)
   }
 }
@@ -175,12 +175,14 @@ test "whoever gives the orders, the clock waits for just the advice that wasn't 
   for _ in 0..150 {
     director.take_a_step(tab, edit rng)
     director.catch_up(tab)
+    if director.race.is_over() { break }
     if is_waiting(tab) {
       expect director.habit == :wait and director.unanswered() != []
     }
   }
 
-  tab.click("Log")
+  // The review has the log too.
+  if not director.race.is_over() { tab.click("Log") }
   expect tab.texts(css(".log .minute"))
     == director.race.orders.map(given => clock.time_of_day(given.minute))
   expect director.race.desk.now > opens + 60

@@ -132,7 +132,7 @@ test "the clock waits at advice that came up during the briefing" {
   tab.click("Begin the rehearsal")
   wait(2s)
   expect text_of(tab, ".advice strong") == "Ropery runs dry by 10:14"
-  expect clock(tab) == "07:51" and tab.is_visible("The clock is waiting for you")
+  expect clock(tab) == "07:50" and tab.is_visible("The clock is waiting for you")
 }
 
 // Each rehearsal is opened with the waves held, during the briefing or after it.
@@ -202,7 +202,7 @@ test "a search that was passed over stops the clock again once a team has gone e
   pass_over_search(tab, "10:06", "15–20 km")
   tab.click("Runners")
   tab.click("Search 40 km–Finish")
-  pass_over_search(tab, "10:07", "15–20 km")
+  pass_over_search(tab, "10:06", "15–20 km")
 }
 
 test "a search is advised after the vans and streets, and says for how many" {
