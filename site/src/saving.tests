@@ -1,5 +1,5 @@
 import random
-import test_tabs { BrowserTab, css, open_tab, wait }
+import test_tabs { BrowserTab, becomes_true, css, open_tab, wait }
 import ./helpers { clock, open_console, open_saved, run_to, text_of }
 import ./rules/closure { Gear }
 import ./rules/course { Street }
@@ -21,13 +21,18 @@ test "a reload comes back to the same minute of the same race" {
   expect text_of(tab, figures) == before and tab.is_visible("forecast high 35 °C")
 }
 
-test "a reload while the clock runs loses less than ten minutes" {
+test "a reload while the clock runs doesn't take back a gun" {
   tab = open_console()
+  run_to(tab, "08:10")
   tab.click("Run")
-  wait(5s)
-  expect "08:10" <= clock(tab) < "08:20"
+  expect becomes_true(10s, () => clock(tab) == "08:18")
   tab.reload()
-  expect clock(tab) == "08:10" and tab.is_visible("Run")
+  for opened in [tab, open_tab("/")] {
+    wait(2s)
+    opened.click("Waves")
+    expect clock(opened) == "08:18" and opened.is_visible("Paused. Press Run to go on")
+    expect opened.has_text(css("tr", showing: "Blue"), "08:15 gone")
+  }
 }
 
 test "saved text that makes no sense gives a fresh rehearsal" {
