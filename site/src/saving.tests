@@ -1,6 +1,6 @@
 import random
-import test_tabs { BrowserTab, becomes_true, css, open_tab, wait }
-import ./helpers { clock, open_console, open_saved, run_to, text_of }
+import test_tabs { BrowserTab, TabStorageArea, becomes_true, css, open_tab, wait }
+import ./helpers { clock, open_at, open_console, open_saved, run_to, text_of }
 import ./rules/closure { Gear }
 import ./rules/course { Street }
 
@@ -33,6 +33,38 @@ test "a reload while the clock runs doesn't take back a gun" {
     expect clock(opened) == "08:18" and opened.is_visible("Paused. Press Run to go on")
     expect opened.has_text(css("tr", showing: "Blue"), "08:15 gone")
   }
+}
+
+// Whether both this tab's save and the one for new tabs have the minute and the orders that it
+// shows.
+fn is_saved_as_shown(tab: BrowserTab) -> Bool {
+  [TabStorageArea.session, TabStorageArea.local].all(area => {
+    saved = json.try_decode<Saved>(tab.stored(area, "rehearsal") else "") else return false
+    clock.time_of_day(saved.minute) == clock(tab) and saved.orders.size == tab.count(css(".log li"))
+  })
+}
+
+test "after every frame, at any speed and whoever decides, what's saved is what's shown" {
+  set_time_limit(120s)
+  tab = open_at(9 * 60 + 21)
+  tab.click("Log")
+  tab.type("When there's a decision", each("Wait for me", "Keep running", "Decide for me"))
+  tab.click(each("2 min/s", "5 min/s", "20 min/s"))
+  always(
+    () => is_saved_as_shown(tab),
+    () => {
+      for _ in 0..3 {
+        if tab.is_visible("Run") { tab.click("Run") }
+        wait(1100ms)
+      }
+    },
+  )
+
+  shown = text_of(tab, ".clock, .tally .count, .advice, .log li")
+  expect clock(tab) > "09:21"
+  tab.reload()
+  tab.click("Log")
+  expect text_of(tab, ".clock, .tally .count, .advice, .log li") == shown
 }
 
 test "saved text that makes no sense gives a fresh rehearsal" {
