@@ -32,8 +32,9 @@ The review comes when the last street reopens, or at 17:00. On a hot morning, th
 alone leaves hundreds of runners without water. See whether you can get that to nobody. Where several
 vans reached a table in the same minute, the review's timeline says how many.
 
-A rehearsal is kept in the browser across a reload. If several tabs are open, each runs and keeps its
-own. A new tab begins from the last to move, so that's the only one left once they're all closed.
+A rehearsal is kept in the browser. A reload brings it back paused, at the minute that it was showing.
+If several tabs are open, each runs and keeps its own. A new tab begins from the last to move, so that's
+the only one left once they're all closed.
 
 ## When the clock waits
 
@@ -141,8 +142,7 @@ The proofs leave these out:
 
 - **The screen and the clock.** They cover the figures and the advice, but not how those are drawn, or
   whether the clock stops for them.
-- **Reloads and other tabs.** They cover a rehearsal while its page stays open. A reload while the clock
-  runs can take it back a few minutes, to before a gun or a read, though it keeps the orders.
+- **Reloads and other tabs.** They cover a rehearsal while its page stays open.
 - **Estimated times,** such as when a runner is due at a mat, or the closing vehicle at a street's end.
   So they don't say that anyone is listed as missing before the closing vehicle is in.
 - **The course and the runners' speeds.** They take the distances, the promised times and the vans'
@@ -178,6 +178,7 @@ anyone. Nor do they stop an estimate from comparing the whole radio with `==`, w
 - That the review waits for the end, that the real crowd is drawn only while the switch is on, and that
   the forecast on the screen doesn't give the morning away.
 - When a rehearsal ends, the review's other figures, going back, and saving, also with two tabs open.
+  At each speed, the save is compared with the screen after every frame.
   One test keeps a save from the first release, and fails if a change to the simulation alters its
   tally, its estimated cups or its streets.
 - A reminder's words, its color and its button, and that "Decide for me" goes past one with no button.

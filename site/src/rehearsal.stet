@@ -122,14 +122,11 @@ fn switch_to(take other: Race) {
   @prefers_console = false
   @part_minute = 0.0
   pause()
-
-  // The task below wouldn't notice a step back of less than ten minutes.
-  saving.save(@race)
 }
 
-// While the clock runs, this saves at each order, and at every ten minutes of the race.
+// A reload can come at any moment, so this saves at each order and at each minute.
 task keep_saved {
-  restart on @race.plan, @race.orders.size, @clock, @is_over, @now / 10
+  restart on @race.plan, @race.orders.size, @now
 
   saving.save(@race)
 }

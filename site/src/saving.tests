@@ -31,7 +31,7 @@ test "a reload while the clock runs doesn't take back a gun" {
     wait(2s)
     opened.click("Waves")
     expect clock(opened) == "08:18" and opened.is_visible("Paused. Press Run to go on")
-    expect opened.has_text(css("tr", showing: "Blue"), "08:15 gone")
+    expect opened.texts(css(".gun strong, .gun small"))[2..4] == ["08:15", "gone"]
   }
 }
 
