@@ -1,5 +1,5 @@
 import test_tabs { BrowserTab, css }
-import ../helpers { open_at, open_console, race_at, run_to, text_of }
+import ../helpers { open_at, open_console, open_saved, race_at, run_to, text_of }
 import ./geography { stretch }
 import ../rules/race { Given }
 
@@ -42,6 +42,15 @@ test "the vehicle's speed sets when streets are due" {
   expect text_of(tab, ".vehicle .hint")
     == "The closing vehicle is held at 0.9 km. No street ahead of it can reopen."
   expect tab.texts(css(".when")) == List.filled(9, "on hold")
+}
+
+test "the count that the vehicle would overtake is given as a rough guess" {
+  set_time_limit(120s)
+  (morning, count) = each(("warm", "1 runner"), ("hot", "33 runners"))
+  tab = open_saved("\{\"plan\": \{\"morning\": \"{morning}\", \"seed\": 1\}, \"minute\": 600\}")
+  tab.click("Streets")
+  expect text_of(tab, ".vehicle .hint")
+    == "The closing vehicle is at 7.1 km. At this speed it finishes at 15:19, and about {count} would be overtaken and have to withdraw. That's a rough guess, which can't foresee who will stop, or slow down after a dry table."
 }
 
 test "the runners whom a fast vehicle would overtake are foretold to within a twentieth" {
