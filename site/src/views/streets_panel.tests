@@ -1,7 +1,9 @@
 import test_tabs { BrowserTab, css }
 import ../helpers { open_at, open_console, open_saved, race_at, run_to, text_of }
 import ./geography { stretch }
+import ../rules/closure { Gear }
 import ../rules/race { Given }
+import ../rules/traffic { expected_pickups }
 
 with test_tabs
 
@@ -51,6 +53,22 @@ test "the count that the vehicle would overtake is given as a rough guess" {
   tab.click("Streets")
   expect text_of(tab, ".vehicle .hint")
     == "The closing vehicle is at 7.1 km. At this speed it finishes at 15:19, and about {count} would be overtaken and have to withdraw. That's a rough guess, which can't foresee who will stop, or slow down after a dry table."
+}
+
+test "in any gear and at any time, a count is the estimate, and says what it leaves out" {
+  set_time_limit(120s)
+  minute = each(480, 600, 780, 915)
+  tab = open_at(minute)
+  tab.click("Streets")
+  var desk = copy race_at(minute).desk
+  for gear in Gear.all {
+    tab.click(gear.label)
+    _ = desk.obey(:change_gear(gear))
+    report = text_of(tab, ".vehicle .hint")
+    count = expected_pickups(desk).with_noun("runner", "runners")
+    expect report.contains(" about {count}") == (gear != :hold)
+    expect report.contains("rough guess, which can't foresee") == report.contains("runner")
+  }
 }
 
 test "the runners whom a fast vehicle would overtake are foretold to within a twentieth" {
