@@ -83,6 +83,12 @@ Some runners who drop out sit by the road until they're picked up. Three aid tea
   minute that finds a runner sitting until their pickup, or the rehearsal's end. The longest wait, and
   the number over an hour, are shown beside those of the same rehearsal with its searches left out.
 
+## Limits
+
+- **The count that the closing vehicle will overtake is a rough guess.** It can't foresee who will stop,
+  or slow down after a dry table. On the warm morning with no orders it's about 1 at 10:00, and the
+  vehicle takes 237.
+
 ## The rules that it keeps
 
 ### Proved

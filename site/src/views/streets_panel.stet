@@ -65,7 +65,7 @@ fn vehicle_report() -> Text {
     else return "The closing vehicle is held at {place}. No street ahead of it can reopen."
 
   pickups = expected_pickups(rehearsal.desk).with_noun("runner", "runners")
-  "The closing vehicle is at {place}. At this speed it finishes at {time_of_day(arrives)}, and overtakes about {pickups}, who have to withdraw."
+  "The closing vehicle is at {place}. At this speed it finishes at {time_of_day(arrives)}, and about {pickups} would be overtaken and have to withdraw. That's a rough guess, which can't foresee who will stop, or slow down after a dry table."
 }
 
 view Reopening(street: Street) {

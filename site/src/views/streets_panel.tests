@@ -35,7 +35,7 @@ test "the vehicle's speed sets when streets are due" {
     and tab.texts(css(".late")).last() == "1 h 09 late"
   expect tab.has_text(
     css(".vehicle .hint"),
-    "is at the start. At this speed it finishes at 16:44, and overtakes about 0 runners",
+    "is at the start. At this speed it finishes at 16:44, and about 0 runners would be overtaken",
   )
 
   run_to(tab, "09:05")
