@@ -438,3 +438,40 @@ test "when a reminder comes before the closing vehicle, the clock stops for each
   tab.click("Run")
   expect_wait(tab, "09:52", "Harbor Parade is 7 min late | Search 10–15 km")
 }
+
+// The box shows all of the item with this number, and its button for more covers none of it.
+fn is_uncut(tab: BrowserTab, number: Int) -> Bool {
+  list = tab.bounding_box(css(".decisions ul"))
+  item = tab.bounding_box(css(".decisions li:nth-child({number})"))
+  list.y - 1.0 <= item.y
+    and item.y + item.height <= list.y + list.height + 1.0
+    and not (tab.is_visible(css(".more")) and tab.bounding_box(css(".more")).overlaps(item))
+}
+
+test "the item that stops the clock is marked and shown, in its usual place" {
+  set_time_limit(120s)
+  tab = open_at(11 * 60 + 44)
+  tab.resize(1440, 900)
+  tab.click("Run")
+  wait(1s)
+  expect clock(tab) == "11:45" and tab.count(css(".advice")) == 6
+  expect text_of(tab, ".advice:nth-child(5) :is(strong, button)")
+    == "North Bridge is promised in 10 min | Reopen street"
+  expect is_uncut(tab, 5)
+  expect text_of(tab, ".new") == "New" and tab.count(css(".advice:nth-child(5) .new")) == 1
+
+  tab.click(each("Run", css(".advice:nth-child(5) button")))
+  expect tab.is_visible("Pause") and tab.count(css(".new")) == 0 and is_uncut(tab, 1)
+}
+
+test "the key for advice shows an item that's cut off, and takes it only at the next press" {
+  set_time_limit(120s)
+  tab = open_with_vehicle_held(10 * 60 + 30)
+  tab.resize(1440, 900)
+  tab.click("Log")
+  expect text_of(tab, ".advice:nth-child(3) strong") == "Search Start–5 km" and not is_uncut(tab, 3)
+  tab.press("a")
+  expect tab.count(css(".log .order")) == 1 and is_uncut(tab, 3)
+  tab.press("a")
+  expect tab.texts(css(".log .order"))[1..] == ["Sent an aid team to search Start–5 km"]
+}
