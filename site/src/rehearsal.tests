@@ -166,7 +166,20 @@ fn Director.take_a_step(edit self, tab: BrowserTab, edit rng: random.Rng) {
   }
 }
 
-test "whoever gives the orders, the clock waits for just the advice that wasn't passed over" {
+fn Director.expect_marks(self, tab: BrowserTab) {
+  if not is_waiting(tab) {
+    expect tab.count(css(".new")) == 0
+    return
+  }
+
+  awaited = @unanswered()
+  expect @habit == :wait and awaited != [] and tab.count(css(".new")) == awaited.size
+  for i, item in @advice() {
+    expect tab.is_visible(css(".advice:nth-child({i + 1} of .advice) .new")) == awaited.has(item)
+  }
+}
+
+test "whoever gives the orders, the clock waits for and marks just what wasn't passed over" {
   set_time_limit(240s)
   (seed, opens) = each((1, 495), (2, 560), (3, 620), (4, 720))
   var rng = random.new(seed), director = Director { race: race_at(opens) }
@@ -176,9 +189,7 @@ test "whoever gives the orders, the clock waits for just the advice that wasn't 
     director.take_a_step(tab, edit rng)
     director.catch_up(tab)
     if director.race.is_over() { break }
-    if is_waiting(tab) {
-      expect director.habit == :wait and director.unanswered() != []
-    }
+    director.expect_marks(tab)
   }
 
   // The review has the log too.
