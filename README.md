@@ -41,6 +41,13 @@ the only one left once they're all closed.
 - With "Wait for me", the clock never leaves a minute that has advice that you haven't passed over.
   You pass over all that's in the box by pressing Run, or by telling a waiting clock not to wait.
 - Once a van or a team has gone, whoever sent it, where the next should go is a new question.
+- While the clock waits, each item that it's waiting for is marked "New", and the box scrolls to show
+  the first of them in full. The items keep their order. Where the whole page scrolls, as on a phone,
+  it's brought to that item as the clock stops. Once the clock goes on, nothing is marked, and the box
+  is back at its top.
+- The heat warning at 08:10 pauses the clock, as the help and a reload do, and nothing is marked then.
+- The A key takes the first item that has an order. If the box cuts that item off, A brings it into
+  view and gives no order.
 
 ## Reminders
 
@@ -189,7 +196,8 @@ anyone. Nor do they stop an estimate from comparing the whole radio with `==`, w
   tally, its estimated cups or its streets.
 - A reminder's words, its color and its button, and that "Decide for me" goes past one with no button.
 - When the clock waits. Random directors switch between its choices and give orders by hand, and each
-  minute is compared with a model that remembers what they passed over.
+  minute is compared with a model that remembers what they passed over, as is each "New". That the first
+  new item is in view, and that A takes nothing that's cut off, are tried at four sizes of screen.
 - That no advice can be taken or passed over during the briefing, that a held key acts once, and that
   changing the morning keeps the orders.
 - All that the page draws. The offers are read back for every street, and the missing list and the

@@ -72,6 +72,11 @@ strong[class*="tone-"] { color: var(--tone) }
   .course > section { order: 1 }
 }
 
+/* Here the top bar stays over the page, so whatever is scrolled to has to stop short of it. */
+@media (max-width: 68rem) {
+  html { scroll-padding-top: 9rem }
+}
+
 /* On a phone these two tables keep small text and wrap it, so that their last columns stay in view. */
 @media (max-width: 32rem) {
   :is(.legs, .missing-list) :is(th, td) { padding-inline: 0.2rem; font-size: 0.875rem }

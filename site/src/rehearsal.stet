@@ -65,6 +65,8 @@ pub live clock: ClockState = if @is_paused {
   :running
 }
 
+pub fn is_waiting_for(item: Advice) -> Bool { @clock == :waiting and is_new(item) }
+
 fn is_new(item: Advice) -> Bool {
   (item.order() is some(order) and not @passed_over.has(order))
     or (item is :remind(street, _) and not @reminded.has(street))

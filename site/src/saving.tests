@@ -60,11 +60,11 @@ test "after every frame, at any speed and whoever decides, what's saved is what'
     },
   )
 
-  shown = text_of(tab, ".clock, .tally .count, .advice, .log li")
+  shown = text_of(tab, ".clock, .tally .count, .advice p, .log li")
   expect clock(tab) > "09:21"
   tab.reload()
   tab.click("Log")
-  expect text_of(tab, ".clock, .tally .count, .advice, .log li") == shown
+  expect text_of(tab, ".clock, .tally .count, .advice p, .log li") == shown
 }
 
 test "saved text that makes no sense gives a fresh rehearsal" {

@@ -1,8 +1,10 @@
 // What needs the director now.
-import icons { Icon }
+import icons { Drawing, Icon }
+import page
 import ./desk_tabs
 import ./water_status { status_of }
 import ../rehearsal { Habit }
+import ../rules/advice { first_order }
 import ../rules/clock { Minute, span, time_of_day }
 import ../rules/course { Leg, Station, Street, leg_label }
 import ../rules/fleet { van_count }
@@ -11,11 +13,59 @@ import ../rules/waves { Wave }
 // How many items the box has room for, until it's opened out.
 const items_in_view = 2
 
+live first_new = rehearsal.advice.find_where(item => rehearsal.is_waiting_for(item))
+
+fn item_id(index: Int) -> HtmlName { "advice-{index}" }
+
+// Whether the box could show more of this item than it does. Scrolling rounds by up to a pixel.
+fn is_cut_off(index: Int) -> Bool {
+  list = page.rect("#decision-list") else return false
+  item = page.rect("#{item_id(index)}") else return false
+  shown = min(item.y + item.height, list.y + list.height) - max(item.y, list.y)
+  shown < min(item.height, list.height) - 1.0
+}
+
+// What the key for advice does. It gives no order that the box is hiding.
+pub fn show_or_take_advice() {
+  order = first_order(rehearsal.advice) else return
+  index = rehearsal.advice.find_where(item => item.order() == order) else panic("it was advised")
+  if is_cut_off(index) { Window.scroll_into_view(item_id(index)) } else { rehearsal.give(order) }
+}
+
 pub view Decisions() {
   var shows_all = false
   live is_warned =
     rehearsal.desk.forecast != :mild and not rehearsal.desk.schedule.has_gone(:gold, rehearsal.now)
   live more = rehearsal.advice.size + (if @is_warned { 1 } else { 0 }) - items_in_view
+
+  // At a stop, this scrolls the page too if it has to.
+  task show_stop {
+    run while rehearsal.clock == :waiting
+    restart on rehearsal.now
+
+    await next_draw()
+    if @first_new is some(index) { Window.scroll_into_view(item_id(index)) }
+  }
+
+  // After that, only an item that's cut off is scrolled to, since the director may be using the
+  // panels below.
+  task keep_new_item_in_view {
+    run while rehearsal.clock == :waiting
+    restart on rehearsal.race.orders.size, @shows_all
+
+    await next_draw()
+    loop {
+      if @first_new is some(index) and is_cut_off(index) { Window.scroll_into_view(item_id(index)) }
+      await Window.wait_for(["resize"])
+    }
+  }
+
+  // A stop may have scrolled the most urgent items out of the box.
+  task turn_back_to_top {
+    run while rehearsal.clock == :running
+
+    Window.scroll("decision-list", 0, 0)
+  }
 
   <section
     class="decisions"
@@ -40,14 +90,30 @@ pub view Decisions() {
         for habit in Habit.all { <option value={habit.name}>{habit.label}</option> }
       </select>
     </header>
-    <ul>
+    <ul id="decision-list">
       if @is_warned { <HeatWarning/> }
       for i, advice in rehearsal.advice key i {
+        (id, is_new) = (item_id(i), rehearsal.is_waiting_for(advice))
         match advice {
-          :send_van(station, dry_at) => <VanAdvice station={station} dry_at={dry_at}/>
-          :reopen(street) => <StreetAdvice street={street}/>
-          :remind(street, is_clear) => <Reminder street={street} is_clear={is_clear}/>
-          :search(leg, stopped) => <SearchAdvice leg={leg} stopped={stopped}/>
+          :send_van(station, dry_at) => <VanAdvice
+            station={station}
+            dry_at={dry_at}
+            is_new={is_new}
+            id={id}
+          />
+          :reopen(street) => <StreetAdvice street={street} is_new={is_new} id={id}/>
+          :remind(street, is_clear) => <Reminder
+            street={street}
+            is_clear={is_clear}
+            is_new={is_new}
+            id={id}
+          />
+          :search(leg, stopped) => <SearchAdvice
+            leg={leg}
+            stopped={stopped}
+            is_new={is_new}
+            id={id}
+          />
         }
       }
       if rehearsal.advice.is_empty() {
@@ -80,11 +146,21 @@ view HeatWarning() {
   </li>
 }
 
-view VanAdvice(station: Station, dry_at: Minute) {
+// The mark takes the icon's place, where it costs the words least room.
+view Sign(icon: Drawing, is_new: Bool) {
+  if is_new { <span class="new">"New"</span> } else { <Icon name={icon}/> }
+}
+
+view VanAdvice(station: Station, dry_at: Minute, is_new: Bool, ...li) {
   live arrives = rehearsal.now + station.drive
 
-  <li class="advice" class.tone-caution={@arrives <= dry_at} class.tone-trouble={@arrives > dry_at}>
-    <Icon name={icons.droplet}/>
+  <li
+    class="advice"
+    class.tone-caution={@arrives <= dry_at}
+    class.tone-trouble={@arrives > dry_at}
+    ...
+  >
+    <Sign icon={icons.droplet} is_new={is_new}/>
     <p>
       <strong>
         if dry_at > rehearsal.now {
@@ -99,9 +175,9 @@ view VanAdvice(station: Station, dry_at: Minute) {
   </li>
 }
 
-view StreetAdvice(street: Street) {
-  <li class="advice tone-clear">
-    <Icon name={icons.traffic_cone}/>
+view StreetAdvice(street: Street, is_new: Bool, ...li) {
+  <li class="advice tone-clear" ...>
+    <Sign icon={icons.traffic_cone} is_new={is_new}/>
     <p>
       <strong>"{street.label} can reopen"</strong>
       "It's clear, and promised by {time_of_day(street.promised)}."
@@ -110,11 +186,11 @@ view StreetAdvice(street: Street) {
   </li>
 }
 
-view Reminder(street: Street, is_clear: Bool) {
+view Reminder(street: Street, is_clear: Bool, is_new: Bool, ...li) {
   live late = rehearsal.now - street.promised
 
-  <li class="advice reminder" class.tone-caution={@late <= 0} class.tone-trouble={@late > 0}>
-    <Icon name={icons.alarm_clock}/>
+  <li class="advice reminder" class.tone-caution={@late <= 0} class.tone-trouble={@late > 0} ...>
+    <Sign icon={icons.alarm_clock} is_new={is_new}/>
     <p>
       <strong>
         if @late < 0 {
@@ -139,9 +215,9 @@ view Reminder(street: Street, is_clear: Bool) {
   </li>
 }
 
-view SearchAdvice(leg: Leg, stopped: Int) {
-  <li class="advice search">
-    <Icon name={icons.ambulance}/>
+view SearchAdvice(leg: Leg, stopped: Int, is_new: Bool, ...li) {
+  <li class="advice search" ...>
+    <Sign icon={icons.ambulance} is_new={is_new}/>
     <p>
       <strong>"Search {leg_label(leg)}"</strong>
       "{stopped.with_noun("runner has", "runners have")} likely stopped there."

@@ -539,3 +539,20 @@ test "the new item stays in view when a phone is turned on its side" {
   wait(1s)
   expect is_uncut(tab, 5)
 }
+
+test "on a phone, an order from the panels doesn't scroll the page while the clock waits" {
+  set_time_limit(120s)
+  tab = open_at(11 * 60 + 44)
+  tab.resize(390, 800)
+  tab.click("Run")
+  wait(1s)
+  tab.scroll_by(css(".app > header"), 0.0, 5000.0)
+  van = "Send a van to Guildhall, 10 min away"
+  tab.hover(van)
+  before = tab.bounding_box(van)
+  expect not is_in_window(tab, 1, 800)
+  tab.click(van)
+  wait(1s)
+  expect tab.count(css(".advice:first-child .new")) == 1
+  expect (tab.bounding_box(van).y - before.y).abs() < before.height
+}

@@ -2,14 +2,18 @@
 import icons { Icon }
 import widgets/dialog
 import widgets/shortcuts { Command }
+import ./decisions { show_or_take_advice }
 import ../rehearsal { Speed }
-import ../rules/advice { first_order }
 
 type Action = toggle_clock | take_advice | set_speed(Speed) | show_help
 
 const commands: List<Command<Action>> = [
   Command { id: :toggle_clock, label: "Run or pause", keys: "p" },
-  Command { id: :take_advice, label: "Take the first piece of advice", keys: "a" },
+  Command {
+    id: :take_advice,
+    label: "Take the first piece of advice, or show it if it's cut off",
+    keys: "a",
+  },
   Command { id: :set_speed(:slow), label: "2 minutes a second", keys: "1" },
   Command { id: :set_speed(:normal), label: "5 minutes a second", keys: "2" },
   Command { id: :set_speed(:fast), label: "20 minutes a second", keys: "3" },
@@ -23,7 +27,7 @@ pub fn hear_key(event: KeyEvent) {
   if event.repeat { return }
   match (@listener.press(event, commands) else return) {
     :toggle_clock => rehearsal.toggle_clock()
-    :take_advice => rehearsal.give(first_order(rehearsal.advice) else return)
+    :take_advice => show_or_take_advice()
     :set_speed(speed) => rehearsal.set_speed(speed)
     :show_help => open()
   }
@@ -56,6 +60,10 @@ pub view Help() {
       <p>
         <strong>"Streets reopen behind the closing vehicle. "</strong>
         "It picks up everyone whom it overtakes, so speeding it up costs finishers. The review comes when the last street is open, or at 17:00."
+      </p>
+      <p>
+        <strong>"“New” is what the clock is waiting for. "</strong>
+        "Decisions shows the first such item. Press Run to pass over all that's there."
       </p>
       <p>
         <strong>"A reminder keeps a street's promised time in view. "</strong>

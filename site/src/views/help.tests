@@ -56,7 +56,9 @@ test "no shortcut does more for being held down" {
 test "the help covers the reminders, the aid teams and the marks" {
   tab = open_tab("/")
   tab.click("How it works")
-  for words in ["A reminder", "Aid teams", "four seats", "“Likely stopped”", "“Not found”"] {
+  for words in [
+    "“New”", "A reminder", "Aid teams", "four seats", "“Likely stopped”", "“Not found”",
+  ] {
     expect tab.has_text(css(".help"), words)
   }
 }

@@ -13,8 +13,3 @@ dd { margin: 0 }
 .missing { color: var(--caution); font-weight: 600 }
 
 .list-frame { outline: none }
-
-/* Here the top bar stays over the page as it scrolls. */
-@media (max-width: 68rem) {
-  .list-frame { scroll-margin-top: 9rem }
-}
