@@ -63,10 +63,6 @@ From 10 minutes before its promised time until it reopens, a street has a remind
   next item. The clock still stops when a street is first offered, even under a reminder that's been
   run past, since that's the first chance to reopen it.
 
-**A question for the owner.** Is that last rule what you want? You asked for the button on every
-reminder, but the brief says that no street is offered for reopening until the closing vehicle has
-passed. The two clash when a held wave or a slow vehicle puts it behind time, and there the brief wins.
-
 ## Aid teams
 
 Some runners who drop out sit by the road until they're picked up. Three aid teams can fetch them.
@@ -95,6 +91,10 @@ Some runners who drop out sit by the road until they're picked up. Three aid tea
 - **The count that the closing vehicle will overtake is a rough guess.** It can't foresee who will stop,
   or slow down after a dry table. On the warm morning with no orders it's about 1 at 10:00, and the
   vehicle takes 237.
+- **Only one van is advised at a time,** even if you've passed it over. Watch Water for the other tables.
+- **A runner whom no mat has read is never missing,** so nothing prompts a search for them.
+- **"Not found" can mark someone who is sitting by the road,** if they passed a mat unread and sat down
+  farther on.
 
 ## The rules that it keeps
 
@@ -180,6 +180,8 @@ anyone. Nor do they stop an estimate from comparing the whole radio with `==`, w
 
 - The simulation: how runners slow, drink and drop out, how often a mat misses one, the time on a read,
   how late a marshal's report is, when a table radios, and a van's time to unload and load.
+- That a team that's advised really does get to the far mat first. It's sent, and the clock is run, for
+  three legs in every gear and at every minute.
 - The estimates: where a runner is, when they count as overdue, when a table runs dry and where a van
   should go. In the races that are tested, nine runners in ten are placed within 250 meters, and a dry
   time that's given an hour ahead is right to five minutes. A table's estimated cups can be several
@@ -191,9 +193,9 @@ anyone. Nor do they stop an estimate from comparing the whole radio with `==`, w
 - That the review waits for the end, that the real crowd is drawn only while the switch is on, and that
   the forecast on the screen doesn't give the morning away.
 - When a rehearsal ends, the review's other figures, going back, and saving, also with two tabs open.
-  At each speed, the save is compared with the screen after every frame.
-  One test keeps a save from the first release, and fails if a change to the simulation alters its
-  tally, its estimated cups or its streets.
+  At each speed, the save is compared with the screen after every frame. One test keeps a save from the
+  first release, and fails if a change to the simulation alters its tally, its estimated cups or its
+  streets.
 - A reminder's words, its color and its button, and that "Decide for me" goes past one with no button.
 - When the clock waits. Random directors switch between its choices and give orders by hand, and each
   minute is compared with a model that remembers what they passed over, as is each "New". That the first
@@ -225,7 +227,8 @@ The runners, the weather and the city are made up, and the model isn't fitted to
 The owner has since settled these. No list of rehearsals is kept. The radio prompts no advice. Estimates
 may use entry forms and the forecast. A street's offer has no warning about missing runners. A table
 that's packed up shows no figure for its cups, and its ring on the map is empty, since the estimate can
-creep upward. The choices above for the aid teams stand.
+creep upward. The choices above for the aid teams stand, and so does the rule for a reminder's
+button.
 
 ## The code
 
