@@ -180,8 +180,6 @@ anyone. Nor do they stop an estimate from comparing the whole radio with `==`, w
 
 - The simulation: how runners slow, drink and drop out, how often a mat misses one, the time on a read,
   how late a marshal's report is, when a table radios, and a van's time to unload and load.
-- That a team that's advised really does get to the far mat first. It's sent, and the clock is run, for
-  three legs in every gear and at every minute.
 - The estimates: where a runner is, when they count as overdue, when a table runs dry and where a van
   should go. In the races that are tested, nine runners in ten are placed within 250 meters, and a dry
   time that's given an hour ahead is right to five minutes. A table's estimated cups can be several

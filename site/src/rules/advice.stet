@@ -142,6 +142,8 @@ fn neediest_leg(desk: Desk, missing: [Missing]) -> (Leg, Int)? {
 }
 
 fn would_beat_vehicle(desk: Desk, leg: Leg) -> Bool {
+  claim result == is_ahead_at_far_mat(desk, leg)
+
   vehicle_arrives = desk.vehicle_reaches(mat_meters(leg + 1)) else return true
   desk.now + minutes_to_search(leg) < vehicle_arrives
 }
