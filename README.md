@@ -95,6 +95,13 @@ Some runners who drop out sit by the road until they're picked up. Three aid tea
 - **A runner whom no mat has read is never missing,** so nothing prompts a search for them.
 - **"Not found" can mark someone who is sitting by the road,** if they passed a mat unread and sat down
   farther on.
+- **"Nobody is on the course." leaves out the missing,** who may be sitting beside it.
+- **An estimated time can be after the 17:00 end,** or even past midnight, when it reads like "24:44".
+- **Vans a minute or two apart can look like one** on the review's timeline.
+- **A double click on advice can give two orders,** since the next item takes the first one's place.
+- **The keys do nothing while the "When there's a decision" list has the focus.**
+- **"Try different runners" has no way back to the last field.**
+- **On a touch screen 320 pixels wide, the page scrolls sideways.**
 
 ## The rules that it keeps
 
