@@ -46,7 +46,7 @@ test "the tally balances, and agrees with the real runners" {
   expect numbers_in(text_of(tab, ".tally .detail")).sum() == unaccounted
 
   // The desk hears of a few finishers and of many dropouts only later.
-  runners = race_at(11 * 60).truth().runners
+  runners = race_at("11:00").truth().runners
   expect starters == runners.count(runner => runner.state != :absent)
   expect 0 <= runners.count(runner => runner.state == :finished) - finishers <= 3
   expect 0 < withdrawals < runners.count(runner => runner.state is :withdrawn | :picked_up)
@@ -71,7 +71,7 @@ test "the chart shows the estimated crowd, and the real one on request" {
 
   expect tab.count(css(".truth")) == 0
   tab.click("Compare with the real runners")
-  runners = race_at(8 * 60 + 40).truth().runners
+  runners = race_at("08:40").truth().runners
   expect bars(attribute_of(tab, ".truth", "d"))[8]
     == runners.count(runner => runner.state == :running and 4000 <= runner.meters < 4500)
   tab.click("Compare with the real runners")

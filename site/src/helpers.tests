@@ -1,5 +1,12 @@
+// What the page's tests share. They give a time as the clock shows it, such as "09:45".
+import json
 import test_tabs { BrowserTab, css, open_blank_tab, open_tab, wait }
+import ./rules/clock { Minute }
+import ./rules/course { Street }
+import ./rules/desk { Order }
 import ./rules/race { Given, Plan, Race, replay }
+import ./rules/weather { Morning }
+import ./saving { Saved }
 
 // Begins a rehearsal and pauses it at 07:50. Its clock won't stop for decisions.
 pub fn open_console() -> BrowserTab {
@@ -11,25 +18,55 @@ pub fn open_console() -> BrowserTab {
   tab
 }
 
-// Opens the page in a browser where an earlier visit has left this text.
-pub fn open_saved(text: Str) -> BrowserTab {
+// Opens a rehearsal with the first field of runners, as if it had been saved at this time.
+pub fn open_at(
+  time: Str,
+  morning: Morning = :hot,
+  orders: [Given] = [],
+  has_touch: Bool = false,
+) -> BrowserTab {
+  saved = Saved { plan: Plan { morning, seed: 1 }, orders: orders.list(), minute: minute_of(time) }
+  open_saved_text(json.encode(saved), has_touch: has_touch)
+}
+
+// Opens the page in a browser where an earlier visit has left this text. It's for tests of the
+// saved form itself.
+pub fn open_saved_text(text: Str, has_touch: Bool = false) -> BrowserTab {
   tab = open_blank_tab()
   tab.set_frame_rate(4)
+  if has_touch { tab.add_touch_screen() }
   tab.store(:local, "rehearsal", text)
   tab.visit("/")
   tab
 }
 
-// Opens the first hot morning at this minute, as if it had been saved with no orders given.
-pub fn open_at(minute: Int) -> BrowserTab { open_saved("\{\"minute\": {minute}\}") }
+// The race that `open_at` shows on the hot morning, played apart from the page.
+pub fn race_at(time: Str, orders: [Given] = []) -> Race {
+  replay(Plan { morning: :hot, seed: 1 }, orders, minute_of(time))
+}
 
-pub fn open_mild_at(minute: Int) -> BrowserTab {
-  open_saved("\{\"plan\": \{\"morning\": \"mild\", \"seed\": 1\}, \"minute\": {minute}\}")
+pub fn order_at(time: Str, order: Order) -> Given { Given { minute: minute_of(time), order } }
+
+// The order that keeps the closing vehicle at the start.
+pub fn vehicle_held() -> List<Given> { [order_at("07:50", :change_gear(:hold))] }
+
+pub fn reopenings_at(time: Str) -> List<Given> {
+  Street.all.map(street => order_at(time, :reopen(street)))
+}
+
+pub fn minute_of(time: Str) -> Minute {
+  (time[..2].to_int() else panic("no hour")) * 60 + (time[3..].to_int() else panic("no minute"))
 }
 
 pub fn text_of(tab: BrowserTab, selector: Str) -> Text { tab.texts(css(selector)).join(" | ") }
 
+pub fn attribute_of(tab: BrowserTab, selector: Str, name: Str) -> Text {
+  tab.attribute(css(selector), name) else panic("{selector} has no {name}")
+}
+
 pub fn clock(tab: BrowserTab) -> Text { text_of(tab, ".clock") }
+
+pub fn answer_dialog(tab: BrowserTab, button: Str) { tab.click(css("dialog button", text: button)) }
 
 // Runs the clock up to this time, and pauses it there. It goes five minutes a frame while it can.
 pub fn run_to(tab: BrowserTab, time: Str) {
@@ -42,22 +79,9 @@ pub fn run_to(tab: BrowserTab, time: Str) {
   expect clock(tab) == time
 }
 
-fn wait_for_minute(tab: BrowserTab, minute: Int) {
+fn wait_for_minute(tab: BrowserTab, minute: Minute) {
   for _ in 0..300 {
     if minute_of(clock(tab)) >= minute { return }
     wait(200ms)
   }
-}
-
-fn minute_of(time: Str) -> Int {
-  (time[..2].to_int() else panic("no hour")) * 60 + (time[3..].to_int() else panic("no minute"))
-}
-
-// The race that the page opens with, played apart from the page.
-pub fn race_at(minute: Int, orders: [Given] = []) -> Race {
-  replay(Plan { morning: :hot, seed: 1 }, orders, minute)
-}
-
-pub fn attribute_of(tab: BrowserTab, selector: Str, name: Str) -> Text {
-  tab.attribute(css(selector), name) else panic("{selector} has no {name}")
 }

@@ -1,6 +1,6 @@
 import random
 import test_tabs { BrowserTab, becomes_true, css, wait }
-import ./helpers { clock, open_at, open_mild_at, race_at, text_of }
+import ./helpers { clock, minute_of, open_at, race_at, text_of }
 import ./rules/closure { Gear }
 
 with test_tabs
@@ -31,7 +31,7 @@ fn hand_over_and_take_back(tab: BrowserTab) {
 
 test "the clock stops for the next van, whoever sent the last" {
   set_time_limit(240s)
-  tab = open_at(8 * 60)
+  tab = open_at("08:00")
   for button in ["20 min/s", "Run"] { tab.click(button) }
   expect follow_advice_until(tab, "09:28").last() == "09:28 Brewery runs dry by 10:39"
   if each(true, false) { hand_over_and_take_back(tab) } else { tab.click("Send van") }
@@ -48,7 +48,7 @@ test "the clock stops for the next van, whoever sent the last" {
 
 test "the clock stops for the next search after one that was handed over" {
   set_time_limit(240s)
-  tab = open_mild_at(8 * 60)
+  tab = open_at("08:00", morning: :mild)
   for button in ["20 min/s", "Run"] { tab.click(button) }
   _ = follow_advice_until(tab, "12:25")
   expect clock(tab) == "12:25"
@@ -60,7 +60,7 @@ test "the clock stops for the next search after one that was handed over" {
 // The runner turns up at the next mat, so this search is advised at 09:52 alone.
 test "advice that's there when the clock is told to wait stops it in that minute" {
   set_time_limit(120s)
-  tab = open_mild_at(9 * 60 + 51)
+  tab = open_at("09:51", morning: :mild)
   tab.type("When there's a decision", "Keep running")
   for button in ["Reopen street", "2 min/s", "Run"] { tab.click(button) }
   expect becomes_true(2s, () => clock(tab) == "09:52")
@@ -70,7 +70,7 @@ test "advice that's there when the clock is told to wait stops it in that minute
 
 test "advice that an order brings up stops the clock in that minute" {
   set_time_limit(120s)
-  tab = open_mild_at(9 * 60 + 13)
+  tab = open_at("09:13", morning: :mild)
   for button in ["Streets", "Run", "Hold"] { tab.click(button) }
   expect next_stop(tab) == "09:13 Search Start–5 km"
 }
@@ -181,7 +181,7 @@ fn Director.expect_marks(self, tab: BrowserTab) {
 
 test "whoever gives the orders, the clock waits for and marks just what wasn't passed over" {
   set_time_limit(240s)
-  (seed, opens) = each((1, 495), (2, 560), (3, 620), (4, 720))
+  (seed, opens) = each((1, "08:15"), (2, "09:20"), (3, "10:20"), (4, "12:00"))
   var rng = random.new(seed), director = Director { race: race_at(opens) }
   tab = open_at(opens)
   tab.click("20 min/s")
@@ -196,5 +196,5 @@ test "whoever gives the orders, the clock waits for and marks just what wasn't p
   if not director.race.is_over() { tab.click("Log") }
   expect tab.texts(css(".log .minute"))
     == director.race.orders.map(given => clock.time_of_day(given.minute))
-  expect director.race.desk.now > opens + 60
+  expect director.race.desk.now > minute_of(opens) + 60
 }

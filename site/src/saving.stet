@@ -5,7 +5,7 @@ import storage
 import ./rules/clock { Minute, console_opens }
 import ./rules/race { Given, Plan, Race, replay }
 
-data Saved {
+pub data Saved {
   plan: Plan = Plan { morning: :hot, seed: 1 },
   orders: List<Given> = [],
   minute: Minute = console_opens,

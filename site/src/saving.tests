@@ -1,8 +1,9 @@
 import random
 import test_tabs { BrowserTab, TabStorageArea, becomes_true, css, open_tab, wait }
-import ./helpers { clock, open_at, open_console, open_saved, run_to, text_of }
+import ./helpers {
+  answer_dialog, clock, open_at, open_console, open_saved_text, order_at, run_to, text_of,
+}
 import ./rules/closure { Gear }
-import ./rules/course { Street }
 
 with test_tabs
 
@@ -46,7 +47,7 @@ fn is_saved_as_shown(tab: BrowserTab) -> Bool {
 
 test "after every frame, at any speed and whoever decides, what's saved is what's shown" {
   set_time_limit(120s)
-  tab = open_at(9 * 60 + 21)
+  tab = open_at("09:21")
   tab.click("Log")
   tab.type("When there's a decision", each("Wait for me", "Keep running", "Decide for me"))
   tab.click(each("2 min/s", "5 min/s", "20 min/s"))
@@ -68,72 +69,21 @@ test "after every frame, at any speed and whoever decides, what's saved is what'
 }
 
 test "saved text that makes no sense gives a fresh rehearsal" {
-  tab = open_saved(each("nonsense", `{"minute": -5}`, `{"plan": {"morning": "icy"}}`))
+  tab = open_saved_text(each("nonsense", `{"minute": -5}`, `{"plan": {"morning": "icy"}}`))
   expect clock(tab) == "07:50" and tab.is_visible("Begin the rehearsal")
 }
 
+test "a save with only its minute is the first hot morning, with no orders" {
+  tab = open_saved_text(`{"minute": 520}`)
+  expect text_of(tab, figures) == text_of(open_at("08:40"), figures) and clock(tab) == "08:40"
+}
+
 test "a saved order that breaks a rule is dropped" {
-  orders: List<Given> = [
-    Given { minute: 480, order: :reopen(:high) },
-    Given { minute: 481, order: :delay(:gold) },
-  ]
-  tab = reopen_as(Saved { orders, minute: 490 })
+  orders = [order_at("08:00", :reopen(:high)), order_at("08:01", :delay(:gold))]
+  tab = open_at("08:10", orders: orders)
   tab.click("Log")
   expect text_of(tab, ".log .order") == "Held the Gold wave 5 min"
     and tab.count(css(".curb.open")) == 0
-}
-
-fn reopen_as(saved: Saved) -> BrowserTab { open_saved(json.encode(saved)) }
-
-test "a director who has emptied the depot is told so" {
-  set_time_limit(120s)
-  orders = List.filled_by(20, i => Given { minute: 470 + i * 10, order: :send_van(:guildhall) })
-
-  // With every team out, no search is advised either.
-  searches = List.filled_by(3, i => Given { minute: 660, order: :search(3 + i) })
-  tab = reopen_as(Saved { orders: orders + reopenings(660) + searches, minute: 660 })
-  expect text_of(tab, ".reason") == "Water is short, and the depot is empty."
-}
-
-fn reopenings(minute: Minute) -> List<Given> {
-  Street.all.map(street => Given { minute, order: :reopen(street) })
-}
-
-test "a finished rehearsal opens at its review, and again after going back into it" {
-  set_time_limit(120s)
-  tab = reopen_as(Saved { orders: reopenings(920), minute: 920 })
-  tab.click("Console")
-  tab.click("Log")
-  tab.click("Go back to before order 9")
-  tab.click(css("dialog button", text: "Go back"))
-  tab.click("Reopen street")
-  expect tab.is_visible("Rehearse again")
-}
-
-// At this size, "Rehearse again" appears just where "Reopen street" was.
-test "one press too many on the streets that are on offer doesn't erase the rehearsal" {
-  set_time_limit(120s)
-  tab = reopen_as(Saved { orders: reopenings(920)[..7].list(), minute: 920 })
-  tab.resize(1440, 900)
-  tab.hover(css(".advice:first-child button"))
-  for _ in 0..3 {
-    tab.pointer_down()
-    tab.pointer_up()
-    wait(1s)
-  }
-
-  tab.reload()
-  expect clock(tab) == "15:20" and tab.count(css(".log .order")) == 9
-}
-
-test "only asking for different runners changes the field" {
-  set_time_limit(120s)
-  button = each("Rehearse again", "Try different runners")
-  tab = reopen_as(Saved { minute: 17 * 60 })
-  tab.click(button)
-  tab.click(css("dialog button", text: "Start over"))
-  saved = json.decode<Saved>(tab.stored(:local, "rehearsal") else "")
-  expect (saved.plan.seed == 1) == (button == "Rehearse again") and saved.minute == console_opens
 }
 
 test "two tabs each run a rehearsal of their own, and the last to move is kept" {
@@ -211,7 +161,7 @@ test "starting over is kept across a reload, however little had happened" {
   tab = open_console()
   run_to(tab, "07:57")
   tab.click("Start over")
-  tab.click(css("dialog button", text: "Start over"))
+  answer_dialog(tab, "Start over")
   tab.reload()
   expect clock(tab) == "07:50"
 }
@@ -225,7 +175,7 @@ const first_release_save = `{"plan":{"morning":"scorching","seed":42},"minute":6
 // tally here was recorded from the first release.
 test "a rehearsal that the first release saved comes back as it was" {
   set_time_limit(120s)
-  tab = open_saved(first_release_save)
+  tab = open_saved_text(first_release_save)
   expect text_of(tab, ".clock, .tally .count") == "11:30 | 5,819 | 350 | 2,925 | 2,544"
 
   // These were recorded just before the aid teams came. The other tables are packed up.
@@ -246,7 +196,7 @@ test "a rehearsal that the first release saved comes back as it was" {
 }
 
 test "a search is saved and logged like any other order" {
-  tab = open_saved(`{"minute": 490, "orders": [{"minute": 480, "order": {"search": 3}}]}`)
+  tab = open_saved_text(`{"minute": 490, "orders": [{"minute": 480, "order": {"search": 3}}]}`)
   tab.reload()
   tab.click("Log")
   expect text_of(tab, ".log .minute, .log .order") == "08:00 | Sent an aid team to search 15–20 km"

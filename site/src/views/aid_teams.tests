@@ -1,10 +1,10 @@
-import test_tabs { BrowserTab, css, open_blank_tab }
-import ../helpers { clock, open_at, run_to, text_of }
+import test_tabs { BrowserTab, css }
+import ../helpers { answer_dialog, clock, open_at, order_at, run_to, text_of }
 
 with test_tabs
 
-fn open_runners(minute: Int) -> BrowserTab {
-  tab = open_at(minute)
+fn open_runners(time: Str) -> BrowserTab {
+  tab = open_at(time)
   tab.type("When there's a decision", "Keep running")
   tab.click("Runners")
   tab
@@ -16,7 +16,7 @@ fn result_of(tab: BrowserTab, leg: Str) -> Text {
 
 test "a search is followed from start to end, across a reload, and can be taken back" {
   set_time_limit(120s)
-  tab = open_runners(9 * 60 + 40)
+  tab = open_runners("09:40")
   expect text_of(tab, ".doing") == "Free | Free | Free"
   tab.click("Search 15–20 km")
   expect text_of(tab, ".doing") == "Going to 15–20 km, due 09:50 | Free | Free"
@@ -40,14 +40,14 @@ test "a search is followed from start to end, across a reload, and can be taken 
 
   tab.click("Log")
   tab.click("Go back to before order 1")
-  tab.click(css("dialog button", text: "Go back"))
+  answer_dialog(tab, "Go back")
   expect clock(tab) == "09:40"
   run_to(tab, "10:06")
   expect tab.texts(css(".tally .count"))[2] == "16"
 }
 
 test "a leg's button is off while its search would be refused" {
-  tab = open_runners(8 * 60)
+  tab = open_runners("08:00")
   tab.click("Search 40 km–Finish")
   expect tab.is_disabled("Search 40 km–Finish")
   tab.click("Search Start–5 km")
@@ -62,7 +62,7 @@ test "a leg's button is off while its search would be refused" {
 
 test "a leg that the closing vehicle has driven keeps its count, but can't be searched" {
   set_time_limit(120s)
-  tab = open_runners(9 * 60 + 40)
+  tab = open_runners("09:40")
   expect tab.is_enabled("Search Start–5 km")
   run_to(tab, "09:41")
   expect tab.is_disabled("Search Start–5 km") and tab.texts(css(".legs button"))[0] == "Cleared"
@@ -74,14 +74,7 @@ test "on a phone, the legs' buttons and the marks are in view" {
   set_time_limit(120s)
 
   // A touch screen gets larger text.
-  tab = open_blank_tab()
-  tab.add_touch_screen()
-  tab.store(
-    :local,
-    "rehearsal",
-    `{"minute": 780, "orders": [{"minute": 628, "order": {"search": 2}}]}`,
-  )
-  tab.visit("/")
+  tab = open_at("13:00", orders: [order_at("10:28", :search(2))], has_touch: true)
   tab.resize(each(360, 390), 800)
   tab.click("Runners")
   expect tab.is_visible("Found nobody") and tab.texts(css(".mark")).has("Likely stopped")

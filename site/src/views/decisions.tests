@@ -1,6 +1,9 @@
 import random
 import test_tabs { BrowserTab, becomes_true, css, open_tab, wait }
-import ../helpers { clock, open_at, open_mild_at, open_saved, run_to, text_of }
+import ../helpers {
+  answer_dialog, clock, minute_of, open_at, order_at, reopenings_at, run_to, text_of, vehicle_held,
+}
+import ../rules/race { Given }
 
 with test_tabs
 
@@ -110,7 +113,7 @@ test "after starting over, advice that was passed over stops the clock again" {
     tab.click("Reopen Harbor Parade")
     pass_over_search(tab, "09:52", "10–15 km")
     tab.click("Start over")
-    tab.click(css("dialog button", text: "Start over"))
+    answer_dialog(tab, "Start over")
     tab.click("Begin the rehearsal")
   }
 }
@@ -136,15 +139,10 @@ test "the clock waits at advice that came up during the briefing" {
   expect clock(tab) == "07:50" and tab.is_visible("The clock is waiting for you")
 }
 
-// Each rehearsal is opened with the waves held, during the briefing or after it.
-fn open_held(holds: Int, minute: Minute) -> BrowserTab {
-  orders = List.filled(holds, `{"minute": 470, "order": {"delay": "red"}}`).join(",")
-  open_saved("\{\"orders\": [{orders}], \"minute\": {minute}\}")
-}
-
 test "only advice that's on the screen can be passed over" {
   set_time_limit(120s)
-  tab = open_held(each(0, 6, 12), each(470, 475))
+  holds = List.filled(each(0, 6, 12), order_at("07:50", :delay(:red)))
+  tab = open_at(each("07:50", "07:55"), orders: holds)
   shown = tab.count(css(".advice"))
   tab.press("p")
   wait(1s)
@@ -153,7 +151,8 @@ test "only advice that's on the screen can be passed over" {
 
 test "only advice that's on the screen can be taken" {
   set_time_limit(120s)
-  tab = open_held(each(0, 6, 12), each(470, 475))
+  holds = List.filled(each(0, 6, 12), order_at("07:50", :delay(:red)))
+  tab = open_at(each("07:50", "07:55"), orders: holds)
   shown = tab.count(css(".advice"))
   tab.press("a")
   expect tab.count(css(".vans .out")) == shown
@@ -161,7 +160,7 @@ test "only advice that's on the screen can be taken" {
 
 // The mild morning at 09:45, with nothing to decide until its first search.
 fn open_before_first_search() -> BrowserTab {
-  tab = open_mild_at(9 * 60 + 45)
+  tab = open_at("09:45", morning: :mild)
   tab.click("Reopen street")
   tab
 }
@@ -208,7 +207,7 @@ test "a search that was passed over stops the clock again once a team has gone e
 
 test "a search is advised after the vans and streets, and says for how many" {
   set_time_limit(120s)
-  tab = open_at(10 * 60 + 34)
+  tab = open_at("10:34")
   expect tab.texts(css(".advice button"))
     == ["Send van", "Reopen street", "Reopen street", "Send team"]
   expect text_of(tab, ".advice:last-child p")
@@ -217,7 +216,7 @@ test "a search is advised after the vans and streets, and says for how many" {
 
 test "a leg that the closing vehicle will finish first is advised only once that's held" {
   set_time_limit(120s)
-  tab = open_mild_at(9 * 60 + 13)
+  tab = open_at("09:13", morning: :mild)
   expect tab.count(css(".advice")) == 0
   tab.click("Runners")
   expect tab.is_enabled("Search Start–5 km") and tab.texts(css(".legs .stopped"))[0] == "1"
@@ -234,7 +233,7 @@ fn is_last_item_in_view(tab: BrowserTab) -> Bool {
 
 test "the box says how many items it cuts off, and opens out to show them" {
   set_time_limit(120s)
-  tab = open_at(10 * 60 + 34)
+  tab = open_at("10:34")
   tab.resize(each(1440, 800), 900)
   expect tab.count(css(".advice")) == 4 and not is_last_item_in_view(tab)
   tab.click("Show 2 more")
@@ -249,22 +248,21 @@ test "the box says how many items it cuts off, and opens out to show them" {
 
 test "on a phone, the box cuts nothing off" {
   set_time_limit(120s)
-  tab = open_at(10 * 60 + 34)
+  tab = open_at("10:34")
   tab.resize(390, 800)
   expect is_last_item_in_view(tab) and not tab.is_visible("Show 2 more")
 }
 
 test "the heat warning counts as one of the box's items" {
   set_time_limit(120s)
-  holds = List.filled(12, `{"minute": 470, "order": {"delay": "gold"}}`).join(",")
-  tab = open_saved("\{\"orders\": [{holds}], \"minute\": 555\}")
+  tab = open_at("09:15", orders: List.filled(12, order_at("07:50", :delay(:gold))))
   expect tab.count(css(".heat-warning")) == 1 and tab.count(css(".advice")) == 2
   expect tab.is_visible("Show 1 more")
 }
 
 test "a reminder counts down in amber, and then up in red" {
   set_time_limit(120s)
-  tab = open_mild_at(9 * 60 + 34)
+  tab = open_at("09:34", morning: :mild)
   tab.type("When there's a decision", "Keep running")
   expect text_of(tab, ".advice.tone-clear strong") == "Harbor Parade can reopen"
   expect tab.count(css(".advice")) == 1
@@ -283,7 +281,7 @@ test "a reminder counts down in amber, and then up in red" {
 
 test "reminders keep course order, between a van and a search, and count as items" {
   set_time_limit(120s)
-  tab = open_at(11 * 60 + 40)
+  tab = open_at("11:40")
   expect tab.texts(css(".advice strong")) == [
     "Observatory is running dry now",
     "Harbor Parade is 1 h 55 late",
@@ -302,7 +300,7 @@ test "reminders keep course order, between a van and a search, and count as item
 
 test "the console reopens each street that it reminds of, once, when it's left to decide" {
   set_time_limit(120s)
-  tab = open_at(11 * 60 + 40)
+  tab = open_at("11:40")
   tab.type("When there's a decision", "Decide for me")
   run_to(tab, "11:42")
   tab.click("Log")
@@ -318,16 +316,9 @@ test "the console reopens each street that it reminds of, once, when it's left t
     ]
 }
 
-// The mild morning, with the closing vehicle kept at the start.
-fn open_with_vehicle_held(minute: Minute) -> BrowserTab {
-  (plan, hold) =
-    (`{"morning": "mild", "seed": 1}`, `{"minute": 470, "order": {"change_gear": "hold"}}`)
-  open_saved("\{\"plan\": {plan}, \"orders\": [{hold}], \"minute\": {minute}\}")
-}
-
 test "a street that the closing vehicle hasn't driven has its reminder, but isn't offered" {
   set_time_limit(120s)
-  tab = open_with_vehicle_held(9 * 60 + 45)
+  tab = open_at("09:45", morning: :mild, orders: vehicle_held())
   expect text_of(tab, ".reminder")
     == "Harbor Parade is promised now It can't reopen while the closing vehicle is on hold."
   tab.click("Streets")
@@ -347,7 +338,7 @@ test "a street that the closing vehicle hasn't driven has its reminder, but isn'
 
 test "a reminder that can't be taken yet doesn't hold up the advice after it" {
   set_time_limit(120s)
-  tab = open_with_vehicle_held(9 * 60 + 52)
+  tab = open_at("09:52", morning: :mild, orders: vehicle_held())
   expect text_of(tab, ".advice strong") == "Harbor Parade is 7 min late | Search 10–15 km"
   if each("key", "habit") == "key" {
     tab.press("a")
@@ -369,7 +360,7 @@ fn expect_wait(tab: BrowserTab, time: Str, items: Str) {
 
 // Runs the mild morning past Harbor Parade's advice, and waits at its reminder.
 fn run_to_first_reminder() -> BrowserTab {
-  tab = open_mild_at(9 * 60 + 26)
+  tab = open_at("09:26", morning: :mild)
   tab.click("Run")
   expect_wait(tab, "09:27", "Harbor Parade can reopen")
   tab.click("Run")
@@ -386,7 +377,7 @@ test "a reminder stops the clock once, though its street was passed over" {
 
 test "a clock that's told to keep running doesn't stop for a reminder" {
   set_time_limit(120s)
-  tab = open_mild_at(9 * 60 + 27)
+  tab = open_at("09:27", morning: :mild)
   tab.type("When there's a decision", "Keep running")
   run_to(tab, "09:53")
   expect text_of(tab, ".reminder strong") == "Harbor Parade is 8 min late"
@@ -403,7 +394,7 @@ test "taking a reminder gives the usual order, and going back or reloading bring
   expect text_of(tab, ".log .minute, .log .order") == "09:35 | Reopened Harbor Parade"
 
   tab.click("Go back to before order 1")
-  tab.click(css("dialog button", text: "Go back"))
+  answer_dialog(tab, "Go back")
   expect text_of(tab, ".advice strong") == "Harbor Parade is promised in 10 min"
   tab.reload()
   expect text_of(tab, ".advice strong") == "Harbor Parade is promised in 10 min"
@@ -411,7 +402,7 @@ test "taking a reminder gives the usual order, and going back or reloading bring
 
 test "after going back, a reminder that was run past stops the clock again" {
   set_time_limit(120s)
-  tab = open_mild_at(9 * 60 + 30)
+  tab = open_at("09:30", morning: :mild)
   tab.click("Send a van to Guildhall, 10 min away")
   for _ in 0..2 {
     tab.click("Run")
@@ -419,7 +410,7 @@ test "after going back, a reminder that was run past stops the clock again" {
     tab.click("Run")
     tab.click("Log")
     tab.click("Go back to before order 1")
-    tab.click(css("dialog button", text: "Go back"))
+    answer_dialog(tab, "Go back")
     tab.click("Water")
     tab.click("Send a van to Guildhall, 10 min away")
   }
@@ -427,7 +418,7 @@ test "after going back, a reminder that was run past stops the clock again" {
 
 test "when a reminder comes before the closing vehicle, the clock stops for each" {
   set_time_limit(120s)
-  tab = open_with_vehicle_held(9 * 60 + 34)
+  tab = open_at("09:34", morning: :mild, orders: vehicle_held())
   tab.click("Run")
   expect_wait(tab, "09:35", "Harbor Parade is promised in 10 min")
   tab.click("Streets")
@@ -451,7 +442,7 @@ fn is_uncut(tab: BrowserTab, number: Int) -> Bool {
 
 test "the item that stops the clock is marked and shown, in its usual place" {
   set_time_limit(120s)
-  tab = open_at(11 * 60 + 44)
+  tab = open_at("11:44")
   tab.resize(1440, 900)
   tab.click("Run")
   wait(1s)
@@ -467,7 +458,7 @@ test "the item that stops the clock is marked and shown, in its usual place" {
 
 test "the key for advice shows an item that's cut off, and takes it only at the next press" {
   set_time_limit(120s)
-  tab = open_with_vehicle_held(10 * 60 + 30)
+  tab = open_at("10:30", morning: :mild, orders: vehicle_held())
   tab.resize(1440, 900)
   tab.click("Log")
   expect text_of(tab, ".advice:nth-child(3) strong") == "Search Start–5 km" and not is_uncut(tab, 3)
@@ -510,7 +501,12 @@ fn press_key_for_advice(tab: BrowserTab) {
 test "on any screen, each stop shows what it's for, and the key takes nothing that's cut off" {
   set_time_limit(240s)
   (width, height) = each((1440, 900), (520, 900), (700, 400), (390, 800))
-  tab = if each(true, false) { open_at(11 * 60 + 20) } else { open_with_vehicle_held(10 * 60 + 30) }
+  tab = if each(true, false) {
+    open_at("11:20")
+  } else {
+    open_at("10:30", morning: :mild, orders: vehicle_held())
+  }
+
   tab.resize(width, height)
   for button in ["Log", "20 min/s"] { tab.click(button) }
   var rng = random.new(width)
@@ -531,7 +527,7 @@ test "on any screen, each stop shows what it's for, and the key takes nothing th
 
 test "the new item stays in view when a phone is turned on its side" {
   set_time_limit(120s)
-  tab = open_at(11 * 60 + 44)
+  tab = open_at("11:44")
   tab.resize(390, 800)
   tab.click("Run")
   wait(1s)
@@ -542,7 +538,7 @@ test "the new item stays in view when a phone is turned on its side" {
 
 test "on a phone, an order from the panels doesn't scroll the page while the clock waits" {
   set_time_limit(120s)
-  tab = open_at(11 * 60 + 44)
+  tab = open_at("11:44")
   tab.resize(390, 800)
   tab.click("Run")
   wait(1s)
@@ -555,4 +551,17 @@ test "on a phone, an order from the panels doesn't scroll the page while the clo
   wait(1s)
   expect tab.count(css(".advice:first-child .new")) == 1
   expect (tab.bounding_box(van).y - before.y).abs() < before.height
+}
+
+test "a director who has emptied the depot is told so" {
+  set_time_limit(120s)
+  vans = List.filled_by(20, i => Given {
+    minute: minute_of("07:50") + i * 10,
+    order: :send_van(:guildhall),
+  })
+
+  // With every team out, no search is advised either.
+  searches = List.filled_by(3, i => order_at("11:00", :search(3 + i)))
+  tab = open_at("11:00", orders: vans + reopenings_at("11:00") + searches)
+  expect text_of(tab, ".reason") == "Water is short, and the depot is empty."
 }

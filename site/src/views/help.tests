@@ -34,7 +34,7 @@ test "the clock stands while the help is open" {
 }
 
 test "holding the key for advice sends one van" {
-  tab = open_at(8 * 60 + 10)
+  tab = open_at("08:10")
   tab.key_down("a")
   for _ in 0..2 { tab.key_repeat("a") }
   tab.key_up("a")
@@ -44,7 +44,7 @@ test "holding the key for advice sends one van" {
 test "no shortcut does more for being held down" {
   set_time_limit(120s)
   key = commands[each(0..commands.size)].keys
-  tab = open_at(8 * 60 + 10)
+  tab = open_at("08:10")
   tab.key_down(key)
   after_one_press = tab.screen()
   for _ in 0..2 {

@@ -1,5 +1,5 @@
 import test_tabs { css, wait }
-import ../helpers { clock, open_console, run_to, text_of }
+import ../helpers { answer_dialog, clock, open_console, run_to, text_of }
 
 with test_tabs
 
@@ -17,7 +17,7 @@ test "going back undoes an order and all that followed, and the race then runs a
 
   tab.click("Go back to before order 2")
   expect tab.is_visible("This takes back “Sent a van to Chapel”, and 1 later order.")
-  tab.click(css("dialog button", text: "Go back"))
+  answer_dialog(tab, "Go back")
   expect clock(tab) == "08:20" and text_of(tab, ".log .order") == "Sent a van to Ropery"
   tab.click("Water")
   expect text_of(tab, ".tally .count, .cups, .verdict") == as_it_was
@@ -40,7 +40,7 @@ test "starting over clears the orders, and goes back to the briefing" {
   run_to(tab, "08:05")
   tab.click("Send a van to Ropery, 34 min away")
   tab.click("Start over")
-  tab.click(css("dialog button", text: "Start over"))
+  answer_dialog(tab, "Start over")
   expect clock(tab) == "07:50" and tab.is_visible("Begin the rehearsal")
   expect tab.count(css(".vans .out")) == 0 and tab.count(css(".pen")) == 4
 }

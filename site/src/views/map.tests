@@ -17,7 +17,7 @@ test "the dots, a followed runner and the closing vehicle are drawn where they a
   set_time_limit(120s)
   tab = open_console()
   run_to(tab, "09:05")
-  runners = race_at(9 * 60 + 5).truth().runners
+  runners = race_at("09:05").truth().runners
 
   // The vehicle has gone 1,100 meters west from 330, and a kilometer is about 57 units.
   vehicle = read_translation(attribute_of(tab, ".closing-vehicle", "transform"))

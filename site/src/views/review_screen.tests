@@ -1,6 +1,10 @@
-import test_tabs { BrowserTab, becomes_true, css }
-import ../helpers { attribute_of, clock, open_console, open_saved, race_at, run_to, text_of }
-import ../rules/race { Given }
+import json
+import test_tabs { BrowserTab, becomes_true, css, wait }
+import ../helpers {
+  answer_dialog, attribute_of, clock, minute_of, open_at, open_console, order_at, race_at,
+  reopenings_at, run_to, text_of,
+}
+import ../saving { Saved }
 
 with test_tabs
 
@@ -22,9 +26,9 @@ test "the review tells what really happened" {
   run_to(tab, "13:00")
   for _ in 0..8 { tab.click(css(".advice:first-child button")) }
 
-  real = race_at(13 * 60, orders: [
-    Given { minute: 470, order: :send_van(:ropery) },
-    Given { minute: 660, order: :change_gear(:fast) },
+  real = race_at("13:00", orders: [
+    order_at("07:50", :send_van(:ropery)),
+    order_at("11:00", :change_gear(:fast)),
   ]).truth()
   thirsty = real.runners.count(runner => runner.dry_tables > 0).with_commas()
   refusals = real.runners.sum(runner => runner.dry_tables).with_commas()
@@ -39,7 +43,7 @@ test "the review tells what really happened" {
     == [refusals, "4 of 9", figures[0], figures[1], figures[2]]
   expect text_of(tab, ".caveat")
     == "The closing vehicle took {real.picked_up().with_commas()} runners off the course."
-  untended = race_at(17 * 60).truth().runners
+  untended = race_at("17:00").truth().runners
   expect tab.texts(css("header + .results .aside")) == [
     "{untended.sum(runner => runner.dry_tables).with_commas()} if you'd given no orders",
     "9 reopened by 13:00",
@@ -80,7 +84,7 @@ test "the review tells what really happened" {
   expect tab.texts(css(".tally .count"))[1..] == figures
   tab.click("Review")
   tab.click("Rehearse again")
-  tab.click(css("dialog button", text: "Start over"))
+  answer_dialog(tab, "Start over")
   expect clock(tab) == "07:50" and tab.is_visible("Begin the rehearsal")
 }
 
@@ -100,7 +104,7 @@ test "a day on which no street is reopened ends at 17:00, and then takes no orde
 
 test "the review says who sat down, and what a search did for their waits" {
   set_time_limit(240s)
-  tab = open_saved(`{"minute": 1020, "orders": [{"minute": 580, "order": {"search": 3}}]}`)
+  tab = open_at("17:00", orders: [order_at("09:40", :search(3))])
   expect tab.texts(css(".figure"))
     == ["12,080", "0 of 9", "4,705", "1,070", "43", "155", "3 h 53", "65"]
   expect tab.texts(css(".aside"))[3] == "470 by the closing vehicle"
@@ -118,7 +122,7 @@ test "the review says who sat down, and what a search did for their waits" {
 
 test "a hot day that's left to the console ends as it did, and shows vans that came together" {
   set_time_limit(240s)
-  tab = open_saved(`{"minute": 470}`)
+  tab = open_at("07:50")
   tab.click("Begin the rehearsal")
   tab.type("When there's a decision", "Decide for me")
   tab.click("20 min/s")
@@ -130,4 +134,42 @@ test "a hot day that's left to the console ends as it did, and shows vans that c
   expect text_of(tab, ".van-count[x='262'][y='297.2']") == "×2"
   expect text_of(tab, ".van-count[x='424.5'][y='254.6']") == "×2"
   expect tab.count(css(".van-count")) == 2
+}
+
+test "a finished rehearsal opens at its review, and again after going back into it" {
+  set_time_limit(120s)
+  tab = open_at("15:20", orders: reopenings_at("15:20"))
+  tab.click("Console")
+  tab.click("Log")
+  tab.click("Go back to before order 9")
+  answer_dialog(tab, "Go back")
+  tab.click("Reopen street")
+  expect tab.is_visible("Rehearse again")
+}
+
+// At this size, "Rehearse again" appears just where "Reopen street" was.
+test "one press too many on the streets that are on offer doesn't erase the rehearsal" {
+  set_time_limit(120s)
+  tab = open_at("15:20", orders: reopenings_at("15:20")[..7])
+  tab.resize(1440, 900)
+  tab.hover(css(".advice:first-child button"))
+  for _ in 0..3 {
+    tab.pointer_down()
+    tab.pointer_up()
+    wait(1s)
+  }
+
+  tab.reload()
+  expect clock(tab) == "15:20" and tab.count(css(".log .order")) == 9
+}
+
+test "only asking for different runners changes the field" {
+  set_time_limit(120s)
+  button = each("Rehearse again", "Try different runners")
+  tab = open_at("17:00")
+  tab.click(button)
+  answer_dialog(tab, "Start over")
+  saved = json.decode<Saved>(tab.stored(:local, "rehearsal") else "")
+  expect (saved.plan.seed == 1) == (button == "Rehearse again")
+    and saved.minute == minute_of("07:50")
 }

@@ -1,5 +1,5 @@
 import test_tabs { BrowserTab, css }
-import ../helpers { open_at, open_console, open_saved, race_at, run_to, text_of }
+import ../helpers { open_at, open_console, order_at, race_at, run_to, text_of }
 import ../rules/race { Plan, Race }
 import ../rules/runner { Runner, State }
 import ../rules/weather { Morning }
@@ -9,7 +9,7 @@ with test_tabs
 fn splits(tab: BrowserTab) -> List<Text> { tab.texts(css("article dd")) }
 
 test "a runner whom a mat missed is listed there, until the next mat sees them" {
-  runners = race_at(470).truth().runners
+  runners = race_at("07:50").truth().runners
   bib = 1
     + (runners.find_where(it => it.state == :waiting and it.unread_mats == [1])
       else panic("nobody is missed"))
@@ -30,7 +30,7 @@ test "a runner whom a mat missed is listed there, until the next mat sees them" 
   run_to(tab, "08:45")
   expect not tab.is_visible("Follow bib {bib}") and tab.count(css(".followed")) == 1
   expect splits(tab)[1] == "unread" and splits(tab)[3].starts_with("~")
-  expect splits(tab)[2] == exact_time(race_at(525).desk.ledger.tracks[bib - 1].reads[2] else 0)
+  expect splits(tab)[2] == exact_time(race_at("08:45").desk.ledger.tracks[bib - 1].reads[2] else 0)
 }
 
 test "a bib that nobody has is explained" {
@@ -49,8 +49,8 @@ const mat_names = [
 // The proofs stop at the survey. This holds what's drawn against where the runners really are.
 test "late in the race, each runner in the list is missing at the mat after the last that saw them" {
   set_time_limit(120s)
-  runners = race_at(12 * 60).truth().runners
-  tab = open_at(12 * 60)
+  runners = race_at("12:00").truth().runners
+  tab = open_at("12:00")
   tab.click("Runners")
   rows = missing_rows(tab)
   expect text_of(tab, ".tally .missing") == "{rows.size} missing"
@@ -94,8 +94,8 @@ fn last_mat_to_see(runner: Runner) -> Int? {
 
 test "a card tells a finisher from a runner who withdrew" {
   set_time_limit(120s)
-  runners = race_at(10 * 60 + 50).truth().runners
-  tab = open_at(11 * 60 + 30)
+  runners = race_at("10:50").truth().runners
+  tab = open_at("11:30")
   tab.click("Runners")
   for (state, words) in [
     (State.finished, "Finished"),
@@ -135,10 +135,13 @@ fn mark_in_list(tab: BrowserTab, bib: Int) -> Text {
 
 test "the list and the card show the same mark" {
   set_time_limit(120s)
-  (minute, mark) =
-    each((627, ""), (628, "Likely stopped"), (657, "Likely stopped"), (658, "Not found"))
-  search = `{"minute": 628, "order": {"search": 2}}`
-  tab = open_saved("\{\"minute\": {minute}, \"orders\": [{search}]\}")
+  (time, mark) = each(
+    ("10:27", ""),
+    ("10:28", "Likely stopped"),
+    ("10:57", "Likely stopped"),
+    ("10:58", "Not found"),
+  )
+  tab = open_at(time, orders: [order_at("10:28", :search(2))])
   tab.click("Runners")
   tab.click("Follow bib 2137")
   expect text_of(tab, ".standing") == "Missing at 15 km, where they were due at 09:43"
@@ -147,7 +150,7 @@ test "the list and the card show the same mark" {
 
 test "the list sorts by mark either way, with the unmarked last" {
   set_time_limit(120s)
-  tab = open_saved(`{"minute": 658, "orders": [{"minute": 628, "order": {"search": 2}}]}`)
+  tab = open_at("10:58", orders: [order_at("10:28", :search(2))])
   tab.click("Runners")
   for first_two in [["Likely stopped", "Not found"], ["Not found", "Likely stopped"]] {
     tab.click("Mark")

@@ -1,9 +1,9 @@
 import test_tabs { BrowserTab, css }
-import ../helpers { open_at, open_console, open_saved, race_at, run_to, text_of }
+import ../helpers { open_at, open_console, order_at, race_at, run_to, text_of }
 import ./geography { stretch }
 import ../rules/closure { Gear }
-import ../rules/race { Given }
 import ../rules/traffic { expected_pickups }
+import ../rules/weather { Morning }
 
 with test_tabs
 
@@ -48,8 +48,8 @@ test "the vehicle's speed sets when streets are due" {
 
 test "the count that the vehicle would overtake is given as a rough guess" {
   set_time_limit(120s)
-  (morning, count) = each(("warm", "1 runner"), ("hot", "33 runners"))
-  tab = open_saved("\{\"plan\": \{\"morning\": \"{morning}\", \"seed\": 1\}, \"minute\": 600\}")
+  (morning, count) = each((Morning.warm, "1 runner"), (Morning.hot, "33 runners"))
+  tab = open_at("10:00", morning: morning)
   tab.click("Streets")
   expect text_of(tab, ".vehicle .hint")
     == "The closing vehicle is at 7.1 km. At this speed it finishes at 15:19, and about {count} would be overtaken and have to withdraw. That's a rough guess, which can't foresee who will stop, or slow down after a dry table."
@@ -57,10 +57,10 @@ test "the count that the vehicle would overtake is given as a rough guess" {
 
 test "in any gear and at any time, a count is the estimate, and says what it leaves out" {
   set_time_limit(120s)
-  minute = each(480, 600, 780, 915)
-  tab = open_at(minute)
+  time = each("08:00", "10:00", "13:00", "15:15")
+  tab = open_at(time)
   tab.click("Streets")
-  var desk = copy race_at(minute).desk
+  var desk = copy race_at(time).desk
   for gear in Gear.all {
     tab.click(gear.label)
     _ = desk.obey(:change_gear(gear))
@@ -78,9 +78,7 @@ test "the runners whom a fast vehicle would overtake are foretold to within a tw
   tab.click("Fast")
   foretold =
     text_of(tab, ".vehicle .hint").replace(",", "").words().list().filter_map(word => word.to_int())
-  really = race_at(17 * 60, orders: [Given { minute: 540, order: :change_gear(:fast) }])
-    .truth()
-    .picked_up()
+  really = race_at("17:00", orders: [order_at("09:00", :change_gear(:fast))]).truth().picked_up()
   expect foretold.size == 1 and (foretold[0] - really).abs() * 20 <= really
 }
 
@@ -129,7 +127,7 @@ test "the map, the list and the advice offer each street in the minute that the 
 
 test "each button reopens its own street, when several are on offer" {
   set_time_limit(120s)
-  tab = open_at(11 * 60)
+  tab = open_at("11:00")
   tab.click("Streets")
   tab.click("Reopen Chapel Hill")
   expect curbs(tab, "open") == [Street.chapel]
@@ -142,7 +140,7 @@ test "each button reopens its own street, when several are on offer" {
 
 test "nobody is shown on the last street once the closing vehicle is in" {
   set_time_limit(120s)
-  tab = open_at(15 * 60 + 19)
+  tab = open_at("15:19")
   tab.click("Streets")
   expect tab.is_visible("Reopen High Street")
   expect tab.texts(css(".on-street")) == List.filled(9, "0")

@@ -1,4 +1,4 @@
-import test_tabs { BrowserTab, css, open_blank_tab }
+import test_tabs { BrowserTab, css }
 import ../helpers { open_at, open_console, text_of }
 
 with test_tabs
@@ -17,10 +17,7 @@ test "the count of the missing opens Runners at the top of their list" {
   set_time_limit(240s)
   (width, height, has_touch) =
     each((1440, 900, false), (390, 800, false), (360, 800, true), (700, 400, true))
-  tab = open_blank_tab()
-  if has_touch { tab.add_touch_screen() }
-  tab.store(:local, "rehearsal", `{"minute": 700}`)
-  tab.visit("/")
+  tab = open_at("11:40", has_touch: has_touch)
   tab.resize(width, height)
   tab.click("Runners")
   expect not is_top_of_list_in_view(tab, height)
@@ -38,7 +35,7 @@ test "the count of the missing opens Runners at the top of their list" {
 
 test "the list keeps its order when it's turned back to its top" {
   set_time_limit(120s)
-  tab = open_at(11 * 60 + 40)
+  tab = open_at("11:40")
   tab.click("Runners")
   tab.click("Bib")
   first_page = text_of(tab, ".missing-list .link")

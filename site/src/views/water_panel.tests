@@ -1,5 +1,5 @@
 import test_tabs { css }
-import ../helpers { attribute_of, open_at, open_console, open_saved, race_at, run_to, text_of }
+import ../helpers { attribute_of, open_at, open_console, race_at, run_to, text_of }
 import ../rules/outlook { outlooks }
 
 with test_tabs
@@ -43,7 +43,7 @@ test "a table that's left alone drains as the real one does, reports dry, and is
   tab = open_console()
   run_to(tab, "09:00")
   cups = tab.texts(css(".cups"))[0].replace(",", "").to_int() else 0
-  expect (cups - race_at(9 * 60).truth().table_at(:ropery).cups).abs() < 100
+  expect (cups - race_at("09:00").truth().table_at(:ropery).cups).abs() < 100
   expect tab.attribute(css(".at-ropery .ring"), "stroke-dasharray") == "{cups / 70} 100"
 
   run_to(tab, "09:20")
@@ -56,7 +56,7 @@ test "a table's figures and its little chart follow its outlook" {
   tab = open_console()
   run_to(tab, "08:20")
   tab.click(to_guildhall)
-  desk = race_at(8 * 60 + 20).desk
+  desk = race_at("08:20").desk
   expect tab.texts(css(".verdict small"))[1] == "{outlooks(desk)[1].cups_short.with_commas()} short"
 
   // The van arrives 40 minutes after the console opened, and the chart has a point every three.
@@ -67,8 +67,9 @@ test "a table's figures and its little chart follow its outlook" {
 
 test "a table shows its estimated cups until it's packed up, and then no figure" {
   ropery = "tr:has([aria-label='{to_ropery}'])"
-  tab = open_at(9 * 60 + 31)
-  expect text_of(tab, "{ropery} .cups") == outlooks(race_at(571).desk)[0].cups_left.with_commas()
+  tab = open_at("09:31")
+  expect text_of(tab, "{ropery} .cups")
+    == outlooks(race_at("09:31").desk)[0].cups_left.with_commas()
 
   run_to(tab, "09:32")
   expect text_of(tab, "{ropery} .stock") == "" and text_of(tab, "{ropery} .verdict") == "Packed up"
@@ -76,7 +77,7 @@ test "a table shows its estimated cups until it's packed up, and then no figure"
 }
 
 test "the map shows no stock at a table that was packed up with cups to spare" {
-  tab = open_saved(`{"plan": {"morning": "mild", "seed": 1}, "minute": 571}`)
+  tab = open_at("09:31", morning: :mild)
   expect attribute_of(tab, ".at-ropery .ring", "stroke-dasharray") != "0 100"
   run_to(tab, "09:32")
   expect attribute_of(tab, ".at-ropery .ring", "stroke-dasharray") == "0 100"

@@ -35,7 +35,7 @@ test "no wave can be held once the delays add up to an hour" {
 
 test "a street that has already reopened isn't said to be going to reopen late" {
   set_time_limit(120s)
-  tab = open_at(9 * 60 + 50)
+  tab = open_at("09:50")
   tab.click("Waves")
   expect tab.has_text(css(".vehicle-leaves"), "1 street will reopen late.")
   tab.click("Reopen street")
