@@ -565,3 +565,45 @@ test "a director who has emptied the depot is told so" {
   tab = open_at("11:00", orders: vans + reopenings_at("11:00") + searches)
   expect text_of(tab, ".reason") == "Water is short, and the depot is empty."
 }
+
+test "a van's advice is amber while the van would be in time, and then red" {
+  set_time_limit(120s)
+  (time, arrives, tone) = each(("09:56", "10:18", "caution"), ("09:57", "10:19", "trouble"))
+  tab = open_at(time, morning: :warm)
+  expect text_of(tab, ".decisions li:first-child.tone-{tone} p")
+    == "Tannery runs dry by 10:18 A van sent now arrives at {arrives}."
+  expect tab.count(css(".advice.tone-caution.tone-trouble")) == 0
+}
+
+test "the quiet box says when it's too late for a van" {
+  set_time_limit(120s)
+  tab = open_at("14:30", morning: :warm)
+  for _ in 0..7 {
+    tab.click(css(".advice:first-child button", text: "Reopen street"))
+  }
+
+  expect text_of(tab, ".advice strong") == "Search 40 km–Finish"
+  tab.click("Send team")
+  expect text_of(tab, ".reason") == "Water is short, but a van would make little difference now."
+  expect text_of(tab, ".coming") == "Old Bridge will be clear at 14:45."
+}
+
+test "the quiet box says when the closing vehicle is on hold" {
+  tab = open_at("09:00", morning: :mild, orders: vehicle_held())
+  expect text_of(tab, ".reason") == "Nothing needs you. The water should last."
+  expect text_of(tab, ".coming") == "The closing vehicle is on hold."
+}
+
+test "the heat warning goes with the last gun" {
+  (holds, before, gun) = each((0, "08:44", "08:45"), (1, "08:49", "08:50"))
+  tab = open_at(before, orders: List.filled(holds, order_at("07:50", :delay(:gold))))
+  tab.type("When there's a decision", "Keep running")
+  expect tab.count(css(".heat-warning")) == 1
+  run_to(tab, gun)
+  expect tab.count(css(".heat-warning")) == 0
+}
+
+test "the mild morning has no heat warning" {
+  tab = open_at("08:15", morning: :mild)
+  expect tab.is_visible(css(".decisions")) and tab.count(css(".heat-warning")) == 0
+}

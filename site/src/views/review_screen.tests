@@ -2,7 +2,7 @@ import json
 import test_tabs { BrowserTab, becomes_true, css, wait }
 import ../helpers {
   answer_dialog, attribute_of, clock, minute_of, open_at, open_console, order_at, race_at,
-  reopenings_at, run_to, text_of,
+  reopenings_at, run_to, text_of, vehicle_held,
 }
 import ../saving { Saved }
 
@@ -100,6 +100,38 @@ test "a day on which no street is reopened ends at 17:00, and then takes no orde
   tab.click("Console")
   tab.click("Streets")
   expect tab.is_disabled("Reopen High Street")
+}
+
+test "a closing vehicle that never left has passed no street, and reached nobody" {
+  set_time_limit(240s)
+  tab = open_at("17:00", orders: vehicle_held())
+  expect text_of(tab, ".review h2")
+    == "2,140 runners found a table dry, and 9 streets stayed closed too long."
+  for street in Street.all {
+    expect row(tab, ".closures", street.label)[..3] == ["never", "never", "10 h 00"]
+  }
+
+  expect row(tab, ".closures", "Harbor Parade")[3] == "7 h 15"
+  expect tab.texts(css(".sat-down .figure"))[..2] == ["169", "7 h 54"]
+  expect tab.texts(css(".sat-down .aside"))[0]
+    == "0 picked up by aid teams, 0 by the closing vehicle, and 169 never reached"
+}
+
+fn turned_away_by_table(tab: BrowserTab) -> List<Text> {
+  tab.texts(css(".shortages td")).chunks(5).map(cells => "{cells[0]} {cells[4]}")
+}
+
+test "the shortages sort by the number turned away, either way" {
+  set_time_limit(240s)
+  fewest_first: List<Text> = [
+    "Ropery 782", "Chapel 1,278", "Guildhall 1,490", "Tannery 1,573", "Brewery 1,713",
+    "Observatory 1,719", "Fish Market 1,732", "Lighthouse 1,793",
+  ]
+  tab = open_at("17:00")
+  tab.click("Turned away")
+  expect turned_away_by_table(tab) == fewest_first
+  tab.click("Turned away")
+  expect turned_away_by_table(tab) == fewest_first.reversed()
 }
 
 test "the review says who sat down, and what a search did for their waits" {

@@ -146,3 +146,16 @@ test "nobody is shown on the last street once the closing vehicle is in" {
   expect tab.texts(css(".on-street")) == List.filled(9, "0")
   expect text_of(tab, ".tally .detail") == "0 on the map, 43 missing"
 }
+
+test "the closing vehicle's speed can be set until it has reached the finish" {
+  set_time_limit(120s)
+  tab = open_at("15:18")
+  tab.type("When there's a decision", "Keep running")
+  tab.click("Streets")
+  expect text_of(tab, ".vehicle .hint").starts_with("The closing vehicle is at 42.1 km. ")
+  expect tab.is_enabled("Fast")
+
+  run_to(tab, "15:19")
+  expect text_of(tab, ".vehicle .hint") == "The closing vehicle has reached the finish."
+  for speed in ["Hold", "Slow", "Steady", "Brisk", "Fast"] { expect tab.is_disabled(speed) }
+}

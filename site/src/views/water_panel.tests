@@ -82,3 +82,17 @@ test "the map shows no stock at a table that was packed up with cups to spare" {
   run_to(tab, "09:32")
   expect attribute_of(tab, ".at-ropery .ring", "stroke-dasharray") == "0 100"
 }
+
+test "a van shows its table until it has unloaded, and is then returning until it's ready" {
+  tab = open_console()
+  tab.click(to_guildhall)
+  for (time, words) in [
+    ("08:04", "Guildhall ready 08:20"),
+    ("08:05", "Returning ready 08:20"),
+    ("08:19", "Returning ready 08:20"),
+    ("08:20", "Van 1 at the depot"),
+  ] {
+    run_to(tab, time)
+    expect text_of(tab, ".vans li:first-child") == words
+  }
+}
