@@ -607,3 +607,14 @@ test "the mild morning has no heat warning" {
   tab = open_at("08:15", morning: :mild)
   expect tab.is_visible(css(".decisions")) and tab.count(css(".heat-warning")) == 0
 }
+
+test "a button that has the focus keeps it only while its item is of the same kind" {
+  set_time_limit(120s)
+  tab = open_at("10:34")
+  tab.click("Log")
+  tab.focus("Send van")
+  for _ in 0..4 { tab.press("enter") }
+  expect tab.texts(css(".log .order")).map(order => order[..10]) == List.filled(3, "Sent a van")
+  expect tab.texts(css(".advice button"))[0] == "Reopen street"
+  expect tab.is_focused(css(".decisions"))
+}
