@@ -11,22 +11,9 @@ h2 { margin: 0; font-size: 1rem }
 select { width: auto }
 
 ul { display: flex; flex: 1; flex-direction: column; gap: 0.3rem; margin: 0.4rem 0 0.35rem; padding: 0; overflow: auto; list-style: none }
-li { display: flex; align-items: center; gap: 0.6rem; margin: 0; padding: 0.45rem 0.6rem; border-radius: var(--radius); background: color-mix(in srgb, var(--tone) 11%, transparent); color: var(--tone) }
-li p { flex: 1; margin: 0; color: var(--muted-foreground); font-size: 0.85rem; line-height: 1.35 }
-li strong { display: block; color: var(--tone); font-size: 1rem }
-li button { flex: none }
-.new { flex: none; padding: 0.1rem 0.3rem; border-radius: 0.3rem; background: var(--foreground); color: #0b1119; font-size: 0.75rem; font-weight: 700 }
-.unbroken { white-space: nowrap }
-
-.search { --tone: var(--aid) }
-.heat-warning { --tone: var(--heat) }
-.heat-warning button { border: 1px solid var(--heat) }
-.quiet { flex: 1; flex-direction: column; justify-content: center; gap: 0.1rem; color: var(--foreground) }
-.coming { color: var(--muted-foreground) }
 
 /* On a phone, the box grows to show every item. */
 @media (max-width: 32rem) {
   .decisions { height: auto; min-height: 11rem; max-height: none }
   .more { display: none }
-  li :global(svg) { display: none }
 }

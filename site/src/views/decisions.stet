@@ -1,14 +1,9 @@
 // What needs the director now.
-import icons { Drawing, Icon }
+import icons { Icon }
 import page
-import ./desk_tabs
-import ./water_status { status_of }
+import ./decision_items { AdviceItem, HeatWarning, QuietItem, kind_of }
 import ../rehearsal { Habit }
 import ../rules/advice { first_order }
-import ../rules/clock { Minute, span, time_of_day }
-import ../rules/course { Leg, Station, Street, leg_label }
-import ../rules/fleet { van_count }
-import ../rules/waves { Wave }
 
 // How many items the box has room for, until it's opened out.
 const items_in_view = 2
@@ -93,35 +88,11 @@ pub view Decisions() {
     <ul id="decision-list">
       if @is_warned { <HeatWarning/> }
       for i, advice in rehearsal.advice key i {
-        (id, is_new) = (item_id(i), rehearsal.is_waiting_for(advice))
-        match advice {
-          :send_van(station, dry_at) => <VanAdvice
-            station={station}
-            dry_at={dry_at}
-            is_new={is_new}
-            id={id}
-          />
-          :reopen(street) => <StreetAdvice street={street} is_new={is_new} id={id}/>
-          :remind(street, is_clear) => <Reminder
-            street={street}
-            is_clear={is_clear}
-            is_new={is_new}
-            id={id}
-          />
-          :search(leg, stopped) => <SearchAdvice
-            leg={leg}
-            stopped={stopped}
-            is_new={is_new}
-            id={id}
-          />
-        }
+        // Another kind of advice gets a new button, so a press that was meant for the last can't
+        // take it.
+        <AdviceItem key={kind_of(advice)} advice={advice} id={item_id(i)}/>
       }
-      if rehearsal.advice.is_empty() {
-        <li class="quiet">
-          <span class="reason">{why_nothing_is_advised()}</span>
-          <small class="coming">{coming_up()}</small>
-        </li>
-      }
+      if rehearsal.advice.is_empty() { <QuietItem/> }
     </ul>
     if @more > 0 {
       <button class="more" aria-expanded={@shows_all} on.click={@shows_all = not @shows_all}>
@@ -133,121 +104,4 @@ pub view Decisions() {
       </button>
     }
   </section>
-}
-
-view HeatWarning() {
-  <li class="heat-warning">
-    <Icon name={icons.sun}/>
-    <p>
-      <strong>"Heat warning: {rehearsal.desk.forecast.peak} °C by noon"</strong>
-      "Holding a wave buys the vans time."
-    </p>
-    <button on.click={desk_tabs.open(:waves)}>"See waves"</button>
-  </li>
-}
-
-// The mark takes the icon's place, where it costs the words least room.
-view Sign(icon: Drawing, is_new: Bool) {
-  if is_new { <span class="new">"New"</span> } else { <Icon name={icon}/> }
-}
-
-view VanAdvice(station: Station, dry_at: Minute, is_new: Bool, ...li) {
-  live arrives = rehearsal.now + station.drive
-
-  <li
-    class="advice"
-    class.tone-caution={@arrives <= dry_at}
-    class.tone-trouble={@arrives > dry_at}
-    ...
-  >
-    <Sign icon={icons.droplet} is_new={is_new}/>
-    <p>
-      <strong>
-        if dry_at > rehearsal.now {
-          "{station.label} runs dry by {time_of_day(dry_at)}"
-        } else {
-          "{station.label} is running dry now"
-        }
-      </strong>
-      "A van sent now arrives at {time_of_day(@arrives)}."
-    </p>
-    <button class="primary" on.click={rehearsal.give(:send_van(station))}>"Send van"</button>
-  </li>
-}
-
-view StreetAdvice(street: Street, is_new: Bool, ...li) {
-  <li class="advice tone-clear" ...>
-    <Sign icon={icons.traffic_cone} is_new={is_new}/>
-    <p>
-      <strong>"{street.label} can reopen"</strong>
-      "It's clear, and promised by {time_of_day(street.promised)}."
-    </p>
-    <button class="primary" on.click={rehearsal.give(:reopen(street))}>"Reopen street"</button>
-  </li>
-}
-
-view Reminder(street: Street, is_clear: Bool, is_new: Bool, ...li) {
-  live late = rehearsal.now - street.promised
-
-  <li class="advice reminder" class.tone-caution={@late <= 0} class.tone-trouble={@late > 0} ...>
-    <Sign icon={icons.alarm_clock} is_new={is_new}/>
-    <p>
-      <strong>
-        if @late < 0 {
-          "{street.label} is promised in "<span class="unbroken">{span(-@late)}</span>
-        } else if @late == 0 {
-          "{street.label} is promised now"
-        } else {
-          "{street.label} is "<span class="unbroken">"{span(@late)} late"</span>
-        }
-      </strong>
-      if is_clear {
-        "It's clear, and promised by {time_of_day(street.promised)}."
-      } else if rehearsal.desk.vehicle_reaches(street.to) is some(minute) {
-        "It can't reopen until the closing vehicle clears it, at {time_of_day(minute)}."
-      } else {
-        "It can't reopen while the closing vehicle is on hold."
-      }
-    </p>
-    if is_clear {
-      <button class="primary" on.click={rehearsal.give(:reopen(street))}>"Reopen street"</button>
-    }
-  </li>
-}
-
-view SearchAdvice(leg: Leg, stopped: Int, is_new: Bool, ...li) {
-  <li class="advice search" ...>
-    <Sign icon={icons.ambulance} is_new={is_new}/>
-    <p>
-      <strong>"Search {leg_label(leg)}"</strong>
-      "{stopped.with_noun("runner has", "runners have")} likely stopped there."
-    </p>
-    <button class="primary" on.click={rehearsal.give(:search(leg))}>"Send team"</button>
-  </li>
-}
-
-fn why_nothing_is_advised() -> Text {
-  (fleet, now) = (rehearsal.desk.fleet, rehearsal.now)
-  if rehearsal.outlooks.all(it => status_of(rehearsal.desk, it) is :lasting | :packed_up) {
-    return "Nothing needs you. The water should last."
-  }
-
-  if fleet.loads_left() == 0 { return "Water is short, and the depot is empty." }
-  if fleet.ready_van(now) is not none {
-    return "Water is short, but a van would make little difference now."
-  }
-
-  ready = List.filled_by(van_count, van => fleet.trip_of(van, now)?.ends() else now).min() else now
-  "Every van is out. The next is ready at {time_of_day(ready)}."
-}
-
-fn coming_up() -> Text {
-  desk = rehearsal.desk
-  if Wave.all.first_where(wave => not desk.schedule.has_gone(wave, desk.now)) is some(wave) {
-    return "The {wave.label} wave starts at {time_of_day(desk.schedule.gun(wave))}."
-  }
-
-  street = Street.all.first_where(it => it.to > desk.closure.vehicle_meters) else return ""
-  clear_at = desk.vehicle_reaches(street.to) else return "The closing vehicle is on hold."
-  "{street.label} will be clear at {time_of_day(clear_at)}."
 }
