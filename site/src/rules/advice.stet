@@ -30,12 +30,20 @@ pub fn Advice.order(self) -> Order? {
   }
 }
 
-// The order of the first piece of advice that has one.
+// The place in the list of the first piece of advice that has an order, and that order.
+pub fn first_to_take(advice: [Advice]) -> (Int, Order)? {
+  for index, it in advice {
+    if it.order() is some(order) { return (index, order) }
+  }
+
+  none
+}
+
 pub fn first_order(advice: [Advice]) -> Order? {
   // A reminder that can't be taken yet holds up nothing.
   claim (result is none) == (every it in advice { it is :remind(_, false) })
 
-  advice.first_where(it => it.order() is not none)?.order()
+  first_to_take(advice)?.1
 }
 
 pub fn advise(desk: Desk, outlooks: [Outlook], missing: [Missing]) -> List<Advice> {

@@ -2,8 +2,9 @@
 import icons { Icon }
 import widgets/dialog
 import widgets/shortcuts { Command }
-import ./decisions { show_or_take_advice }
+import ./decision_scrolling { is_cut_off, scroll_to_item }
 import ../rehearsal { Speed }
+import ../rules/advice { first_to_take }
 
 type Action = toggle_clock | take_advice | set_speed(Speed) | show_help
 
@@ -31,6 +32,12 @@ pub fn hear_key(event: KeyEvent) {
     :set_speed(speed) => rehearsal.set_speed(speed)
     :show_help => open()
   }
+}
+
+// The key gives no order that the Decisions box is hiding.
+fn show_or_take_advice() {
+  (index, order) = first_to_take(rehearsal.advice) else return
+  if is_cut_off(index) { scroll_to_item(index) } else { rehearsal.give(order) }
 }
 
 fn open() {
