@@ -85,3 +85,13 @@ fn wait_for_minute(tab: BrowserTab, minute: Minute) {
     wait(200ms)
   }
 }
+
+// The Decisions box shows all of the item with this number, and its button for more covers none of
+// it.
+pub fn is_uncut(tab: BrowserTab, number: Int) -> Bool {
+  list = tab.bounding_box(css(".decisions ul"))
+  item = tab.bounding_box(css(".decisions li:nth-child({number})"))
+  list.y - 1.0 <= item.y
+    and item.y + item.height <= list.y + list.height + 1.0
+    and not (tab.is_visible(css(".more")) and tab.bounding_box(css(".more")).overlaps(item))
+}

@@ -137,8 +137,9 @@ test "searches change nobody's finish, no table's water and no street's offer" {
   expect replay(race.plan, race.orders, race.desk.now, size: 4000) == race
 }
 
-// Works out from the ticket's words whom a search takes, and when it ends. `unaided` are the
-// runners of the same day with no searches. It adds each pickup's minute to `taken`.
+// Works out how many a search takes, and when it ends, with its own figures for the rule under "Aid
+// teams" in README.md. `unaided` are the runners of the same day with no searches. It adds each
+// pickup's minute to `taken`.
 fn model_search(
   leg: Leg,
   sent: Minute,

@@ -152,7 +152,7 @@ test "the review says who sat down, and what a search did for their waits" {
     and not tab.overflows_horizontally(css(".sat-down"))
 }
 
-test "a hot day that's left to the console ends as it did, and shows vans that came together" {
+test "a hot day that's left to the console ends at 15:19, and shows vans that came together" {
   set_time_limit(240s)
   tab = open_at("07:50")
   tab.click("Begin the rehearsal")
