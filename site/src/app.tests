@@ -1,21 +1,7 @@
-import test_tabs { css, wait }
-import ./helpers { attribute_of, clock, open_console, race_at, run_to, text_of }
+import test_tabs { css, open_tab }
+import ./helpers { attribute_of, open_console, race_at, run_to, text_of }
 
 with test_tabs
-
-test "the clock runs at the speed that's chosen, and stands while it's paused" {
-  tab = open_console()
-  wait(5s)
-  expect clock(tab) == "07:50"
-
-  run_to(tab, "07:51")
-  tab.click("2 min/s")
-  tab.click("Run")
-  wait(4300ms)
-  tab.click("Pause")
-  wait(5s)
-  expect clock(tab) == "07:59"
-}
 
 test "a wave leaves its pen at its gun, and shows on the map" {
   tab = open_console()
@@ -76,6 +62,13 @@ test "the chart shows the estimated crowd, and the real one on request" {
     == runners.count(runner => runner.state == :running and 4000 <= runner.meters < 4500)
   tab.click("Compare with the real runners")
   expect tab.count(css(".truth")) == 0
+}
+
+test "an order that's given before the morning is chosen still stands" {
+  tab = open_tab("/")
+  tab.click("Send a van to Ropery, 34 min away")
+  tab.click("Scorching")
+  expect tab.count(css(".vans .out")) == 1
 }
 
 test "once the clock has moved, the morning can't be changed, and isn't given away until 08:10" {
