@@ -1,9 +1,9 @@
 // The rehearsal that's on the screen, and the clock that drives it.
 import ./rules/advice { Advice, advise, first_order }
 import ./rules/clock { console_opens }
-import ./rules/course { Street }
 import ./rules/desk { Order }
 import ./rules/outlook
+import ./rules/passed_over { PassedOver }
 import ./rules/race { Plan, Race, replay }
 import ./rules/survey { survey }
 import ./rules/weather { Morning }
@@ -33,12 +33,7 @@ pub var habit = Habit.wait
 // The race moves a minute at a time. This is how much of the next has gone by, for smooth drawing.
 pub var part_minute = 0.0
 
-// Advice that the director has seen and run the clock past. It doesn't stop the clock again.
-var passed_over = Set<Order>()
-
-// A reminder is passed over apart from its order, so each stops the clock once, whichever is first.
-var reminded = Set<Street>()
-
+var passed_over = PassedOver()
 var prefers_console = false
 
 pub live desk = @race.desk
@@ -67,17 +62,10 @@ pub live clock: ClockState = if @is_paused {
 
 pub fn is_waiting_for(item: Advice) -> Bool { @clock == :waiting and is_new(item) }
 
-fn is_new(item: Advice) -> Bool {
-  (item.order() is some(order) and not @passed_over.has(order))
-    or (item is :remind(street, _) and not @reminded.has(street))
-}
+fn is_new(item: Advice) -> Bool { not @passed_over.has(item) }
 
 pub fn give(order: Order) {
-  if not @race.give(order) { return }
-
-  // Where the next van or team should go is a new question.
-  if order is :send_van(_) { @passed_over.retain(other => other is not :send_van(_)) }
-  if order is :search(_) { @passed_over.retain(other => other is not :search(_)) }
+  if @race.give(order) { @passed_over.ask_again_after(order) }
 }
 
 pub fn pause() { @is_paused = true }
@@ -87,11 +75,7 @@ pub fn toggle_clock() {
 }
 
 fn run() {
-  for seen in @advice {
-    if seen.order() is some(order) { @passed_over.add(order) }
-    if seen is :remind(street, _) { @reminded.add(street) }
-  }
-
+  for seen in @advice { @passed_over.add(seen) }
   @is_paused = false
   if @habit == :take_advice { take_all_advice() }
 }
@@ -119,8 +103,7 @@ pub fn rewind(index: Int) {
 
 fn switch_to(take other: Race) {
   @race = other
-  @passed_over.clear()
-  @reminded.clear()
+  @passed_over = PassedOver()
   @prefers_console = false
   @part_minute = 0.0
   pause()
@@ -152,10 +135,15 @@ task run_clock {
 }
 
 fn pass_a_minute() {
-  forecast = copy @race.desk.forecast
   @race.run_until(@now + 1)
-  if @habit == :wait and @race.desk.forecast != forecast { pause() }
-  if @habit == :take_advice { take_all_advice() }
+  match @habit {
+    // The warning is the director's cue to hold a wave. That's never advised, so there's no order
+    // to wait for, and the clock stays paused until they press Run.
+    :wait => if @race.desk.has_just_been_warned() { pause() }
+    :carry_on => {}
+    :take_advice => take_all_advice()
+  }
+
   if @clock != :running { @part_minute = 0.0 }
 }
 

@@ -57,6 +57,11 @@ pub fn Desk.new(take entries: List<Entry>) -> Desk {
 
 pub fn Desk.celsius(self) -> F64 { @forecast.celsius(@now) }
 
+// The heat warning is the news that the morning won't be mild after all.
+pub fn Desk.has_been_warned(self) -> Bool { @forecast != :mild }
+
+pub fn Desk.has_just_been_warned(self) -> Bool { @has_been_warned() and @now == warning_comes }
+
 // A table is packed up when the closing vehicle passes it.
 pub fn Desk.is_packed_up(self, station: Station) -> Bool {
   @closure.vehicle_meters >= station.meters

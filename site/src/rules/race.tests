@@ -69,6 +69,15 @@ test "the forecast is mild until the warning comes" {
   expect race.desk.forecast == :hot
 }
 
+test "the heat warning comes in just the minute that the forecast changes" {
+  var race = Race(Plan { morning: Morning.all[each(0..Morning.all.size)], seed: 1 }, size: 0)
+  while not race.is_over() {
+    forecast = copy race.desk.forecast
+    race.run_until(race.desk.now + 1)
+    expect race.desk.has_just_been_warned() == (race.desk.forecast != forecast)
+  }
+}
+
 test "no van goes to a table that has been packed up" {
   var race = Race(hot, size: 60)
   race.run_until(10 * 60)

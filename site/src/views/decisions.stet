@@ -10,7 +10,7 @@ const items_in_view = 2
 pub view Decisions() {
   var shows_all = false
   live is_warned =
-    rehearsal.desk.forecast != :mild and not rehearsal.desk.schedule.has_gone(:gold, rehearsal.now)
+    rehearsal.desk.has_been_warned() and not rehearsal.desk.schedule.has_gone(:gold, rehearsal.now)
   live more = rehearsal.advice.size + (if @is_warned { 1 } else { 0 }) - items_in_view
 
   <FollowTheClock shows_all={@shows_all}/>
