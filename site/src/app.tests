@@ -35,7 +35,7 @@ test "the tally balances, and agrees with the real runners" {
   runners = race_at("11:00").truth().runners
   expect starters == runners.count(runner => runner.state != :absent)
   expect 0 <= runners.count(runner => runner.state == :finished) - finishers <= 3
-  expect 0 < withdrawals < runners.count(runner => runner.state is :withdrawn | :picked_up)
+  expect 0 < withdrawals < runners.count(runner => runner.state is :withdrawn | :swept)
 }
 
 // The height of each bar in one of the chart's paths.

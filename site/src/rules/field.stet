@@ -36,15 +36,15 @@ pub type Field {
   }
   // So do their times. Only the closing vehicle takes someone who never sat down.
   claim every runner in @runners {
-    (runner.boarded is not none) == (runner.state is :picked_up | :aided)
-      and (runner.state == :picked_up
-        or (runner.sat_down is not none) == (runner.state is :resting | :aided))
+    (runner.boarded is not none) == (runner.state is :swept | :aided)
+      and (runner.state == :swept
+        or (runner.sat_down is not none) == (runner.state is :sitting | :aided))
   }
   // No signal tells of something that hasn't happened.
   claim every signal in @signals {
     0 <= signal.runner < @runners.size and match signal.news {
       :read(mat, _) => can_be_read(@runners[signal.runner], mat)
-      :withdrawal => @runners[signal.runner].state is :withdrawn | :picked_up | :aided
+      :withdrawal => @runners[signal.runner].state is :withdrawn | :swept | :aided
     }
   }
 
@@ -101,7 +101,7 @@ pub fn Field.new(entries: [Entry], edit rng: random.Rng) -> Field {
 
 pub fn Field.table_at(self, station: Station) -> read WaterTable { @tables[Int(station)] }
 
-pub fn Field.picked_up(self) -> Int { @runners.count(runner => runner.state == :picked_up) }
+pub fn Field.swept(self) -> Int { @runners.count(runner => runner.state == :swept) }
 
 pub fn Field.aided(self) -> Int { @runners.count(runner => runner.state == :aided) }
 
@@ -211,7 +211,7 @@ fn Field.drop_out(edit self, i: Int, now: Minute) {
       @signals.push(Signal { runner: i, news: :withdrawal, due: now + minutes_later })
     }
     :sits_down => {
-      runner.state = :resting
+      runner.state = :sitting
       runner.sat_down = now + 1
     }
     :slips_away => runner.state = :went_home
@@ -223,10 +223,10 @@ pub fn Field.sweep(edit self, vehicle_meters: Int, now: Minute) {
   claim @is_clear_behind(vehicle_meters) and @aided() == (old self).aided()
   claim @runners.size == old @runners.size and identical(@tables, old @tables)
   claim every i, was in old @runners {
-    is_overtaken = was.state is :running | :resting and was.meters < vehicle_meters
+    is_overtaken = was.state is :running | :sitting and was.meters < vehicle_meters
     identical(
       @runners[i],
-      if is_overtaken { Runner { ..was, state: :picked_up, boarded: now + 1 } } else { was },
+      if is_overtaken { Runner { ..was, state: :swept, boarded: now + 1 } } else { was },
     )
   }
 
@@ -239,7 +239,7 @@ pub fn Field.sweep(edit self, vehicle_meters: Int, now: Minute) {
 
   for i, edit runner in @runners {
     if runner.is_on_the_road() and runner.meters < vehicle_meters {
-      runner.state = :picked_up
+      runner.state = :swept
       runner.boarded = now + 1
       @signals.push(Signal { runner: i, news: :withdrawal, due: now })
     }
@@ -248,7 +248,7 @@ pub fn Field.sweep(edit self, vehicle_meters: Int, now: Minute) {
 
 pub spec fn Field.is_clear_behind(self, meters: Int) -> Bool {
   every runner in @runners {
-    if runner.state is :running | :resting { runner.meters >= meters }
+    if runner.state is :running | :sitting { runner.meters >= meters }
   }
 }
 
@@ -259,12 +259,12 @@ pub fn Field.aid(edit self, from: Int, to: Int, seats: Int, now: Minute) -> Int 
   claim 0 <= result <= seats and @aided() == (old self).aided() + result
   claim @has_only_aided(old self, now)
   claim every i, was in old @runners {
-    if was.state != @runners[i].state { was.state == :resting and from <= was.meters < to }
+    if was.state != @runners[i].state { was.state == :sitting and from <= was.meters < to }
   }
 
   // It leaves someone only when it's full, of those who were nearer or else had a lower bib.
   claim every left, runner in @runners {
-    if runner.state == :resting and from <= runner.meters < to {
+    if runner.state == :sitting and from <= runner.meters < to {
       result == seats and every i, was in old @runners {
         if was.state != @runners[i].state {
           was.meters < runner.meters or (was.meters == runner.meters and i < left)
@@ -293,7 +293,7 @@ pub spec fn Field.has_only_aided(self, before: Field, now: Minute) -> Bool {
     and @runners.size == before.runners.size
     and every i, was in before.runners {
       identical(@runners[i], was)
-        or (was.state == :resting
+        or (was.state == :sitting
           and identical(@runners[i], Runner { ..was, state: :aided, boarded: now + 1 })
           and @signals.has(Signal { runner: i, news: :withdrawal, due: now }))
     }

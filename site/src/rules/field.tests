@@ -61,9 +61,9 @@ test "the closing vehicle takes a runner only once it's past them, anywhere on t
   var field = lone_runner()
   field.run_until(minute)
   field.sweep(meters, minute)
-  expect field.runners[0].state == :running and field.picked_up() == 0
+  expect field.runners[0].state == :running and field.swept() == 0
   field.sweep(meters + 1, minute)
-  expect field.runners[0].state == :picked_up and field.picked_up() == 1
+  expect field.runners[0].state == :swept and field.swept() == 1
 }
 
 test "a team takes those on its stretch nearest first, then by bib, while it has seats" {
@@ -71,7 +71,7 @@ test "a team takes those on its stretch nearest first, then by bib, while it has
   lone = lone_runner()
   runners = [5250, 5249, 5100, 5000, 5100, 4999].map(meters => Runner {
     ..lone.runners[0],
-    state: :resting,
+    state: :sitting,
     sat_down: 590,
     meters,
   })

@@ -30,7 +30,7 @@ pub type Race {
   claim @field.is_clear_behind(@desk.closure.vehicle_meters)
   // The closing vehicle takes nobody whom it hasn't overtaken.
   claim every runner in @field.runners {
-    if runner.state == :picked_up { runner.meters < @desk.closure.vehicle_meters }
+    if runner.state == :swept { runner.meters < @desk.closure.vehicle_meters }
   }
   // Each runner whom the teams have picked up has one seat, and nobody else has any.
   claim @field.aided() == @desk.teams.searches.sum(search => search.aboard)
@@ -76,24 +76,24 @@ pub type Race {
   // Nobody is picked up twice.
   claim every method {
     @field.runners.size == (old @field).runners.size and every i, was in (old @field).runners {
-      if was.state is :picked_up | :aided { identical(@field.runners[i], was) }
+      if was.state is :swept | :aided { identical(@field.runners[i], was) }
     }
   }
 
 spec fn has_left_nobody(search: Search, field: Field, now: Minute) -> Bool {
   search.aboard == 4 or every runner in field.runners {
-    not (runner.state == :resting and search.passes(runner.meters, now))
+    not (runner.state == :sitting and search.passes(runner.meters, now))
   }
 }
 
 spec fn is_true_of(track: Track, runner: Runner) -> Bool {
-  (not track.has_withdrawn or runner.state is :withdrawn | :picked_up | :aided) and every mat: Mat {
+  (not track.has_withdrawn or runner.state is :withdrawn | :swept | :aided) and every mat: Mat {
     if track.reads[mat] is not none { can_be_read(runner, mat) }
   }
 }
 
 spec fn is_up_to_date(track: Track, runner: Runner) -> Bool {
-  (runner.state is not :picked_up | :aided or track.has_withdrawn) and every mat: Mat {
+  (runner.state is not :swept | :aided or track.has_withdrawn) and every mat: Mat {
     if runner.was_seen_by(mat) { track.reads[mat] is not none }
   }
 }
@@ -103,7 +103,7 @@ spec fn is_up_to_date(track: Track, runner: Runner) -> Bool {
 pub proof fn nobody_meets_traffic(race: Race, street: Street) {
   require race.desk.closure.offered().has(street) or race.desk.closure.is_open(street)
   claim every runner in race.field.runners {
-    if runner.state is :running | :resting { runner.meters >= street.to }
+    if runner.state is :running | :sitting { runner.meters >= street.to }
   }
 
   claim every runner in race.field.runners { runner.state != :waiting }
@@ -124,7 +124,7 @@ pub proof fn nobody_seen_is_missing(race: Race, runner: Int, seen_by: Mat) {
 // counted if any mat saw them.
 pub proof fn nobody_is_written_off(race: Race, runner: Int, seen_by: Mat) {
   require 0 <= runner < race.field.runners.size
-    and race.field.runners[runner].state is :running | :resting
+    and race.field.runners[runner].state is :running | :sitting
 
   spec standing = race.desk.ledger.tracks[runner].standing()
   claim standing is not :finished | :withdrawn
@@ -138,7 +138,7 @@ pub proof fn the_last_tally_is_exact(race: Race) {
   spec runners = race.field.runners
   claim race.desk.ledger.tally().finishers == runners.count(runner => runner.state == :finished)
   claim race.desk.ledger.tally().withdrawals
-    == runners.count(runner => runner.state is :withdrawn | :picked_up | :aided)
+    == runners.count(runner => runner.state is :withdrawn | :swept | :aided)
 }
 
 pub fn Race.new(plan: Plan, size: Size = start_list.field_size) -> Race {

@@ -42,7 +42,7 @@ test "in the end the ledger agrees with what really happened" (
   expect tally.finishers == runners.count(runner => runner.state == :finished)
   if race.desk.closure.is_at_finish() {
     expect tally.withdrawals
-      == runners.count(runner => runner.state is :withdrawn | :picked_up | :aided)
+      == runners.count(runner => runner.state is :withdrawn | :swept | :aided)
     expect tally.unaccounted <= runners.count(runner => runner.state == :went_home)
   }
 
@@ -111,7 +111,7 @@ data Notes { crossed: List<Minute?>, stopped: Minute? = none }
 
 fn Notes.watch(edit self, runner: Runner, minute: Minute) {
   if runner.state is :absent | :waiting { return }
-  if runner.state is :withdrawn | :picked_up | :aided and @stopped is none { @stopped = minute }
+  if runner.state is :withdrawn | :swept | :aided and @stopped is none { @stopped = minute }
   for mat in 0..mat_count {
     if runner.meters >= mat_meters(mat) and @crossed[mat] is none { @crossed[mat] = minute }
   }

@@ -33,8 +33,8 @@ pub fn sitters(race: Race) -> Sitters {
   Sitters {
     count: runners.count(runner => runner.sat_down is not none),
     by_teams: race.truth().aided(),
-    by_vehicle: runners.count(runner => runner.sat_down is not none and runner.state == :picked_up),
-    never_reached: runners.count(runner => runner.state == :resting),
+    by_vehicle: runners.count(runner => runner.sat_down is not none and runner.state == :swept),
+    never_reached: runners.count(runner => runner.state == :sitting),
   }
 }
 
@@ -124,7 +124,7 @@ pub fn headline(thirsty: Int, late_streets: Int) -> Text {
 
 // A vehicle that races round empties the course, which would otherwise pass for a perfect day.
 pub fn was_swept_hard(race: Race) -> Bool {
-  race.truth().picked_up() * 20 > race.desk.ledger.tally().starters
+  race.truth().swept() * 20 > race.desk.ledger.tally().starters
 }
 
 // Someone whom no mat ever read isn't a starter, and so isn't among those unaccounted for.

@@ -49,11 +49,11 @@ test "the remark comes when the vehicle has taken more than a twentieth of the s
   var race = Race(hot, size: 200)
   expect race.give(:change_gear(:fast))
   while not was_swept_hard(race) {
-    expect race.truth().picked_up() <= 9 and not race.is_over()
+    expect race.truth().swept() <= 9 and not race.is_over()
     race.run_until(race.desk.now + 1)
   }
 
-  expect 180 <= race.desk.ledger.tally().starters < 200 and race.truth().picked_up() >= 10
+  expect 180 <= race.desk.ledger.tally().starters < 200 and race.truth().swept() >= 10
 }
 
 test "a wave's band leaves out just the first and last twentieth" {
@@ -75,7 +75,7 @@ fn watch_waits(orders: [Given]) -> (Race, Waits) {
     }
 
     for i, runner in race.truth().runners {
-      if runner.state == :resting { minutes[i] += 1 }
+      if runner.state == :sitting { minutes[i] += 1 }
     }
 
     race.run_until(race.desk.now + 1)

@@ -11,17 +11,17 @@ const absent_share = 0.03
 const unread_share = 0.015
 const walking_speed = 80.0
 
-// A runner who is `resting` has dropped out, and sits by the road until they're `picked_up` by the
-// closing vehicle or `aided` by a team. One who is `withdrawn` dropped out and told a marshal, and
-// one who `went_home` told nobody.
+// A runner who is `sitting` has dropped out, and waits by the road to be picked up. One who is
+// `swept` was picked up by the closing vehicle, and one who is `aided` by a team. One who is
+// `withdrawn` dropped out and told a marshal, and one who `went_home` told nobody.
 pub type State =
   | absent
   | waiting
   | running
-  | resting
+  | sitting
   | finished
   | withdrawn
-  | picked_up
+  | swept
   | aided
   | went_home
 
@@ -81,10 +81,10 @@ fn draw_exit(edit rng: random.Rng) -> Exit {
   }
 }
 
-pub fn Runner.is_on_the_road(self) -> Bool { @state is :running | :resting }
+pub fn Runner.is_on_the_road(self) -> Bool { @state is :running | :sitting }
 
 pub fn Runner.sits_between(self, from: Int, to: Int) -> Bool {
-  @state == :resting and from <= @meters < to
+  @state == :sitting and from <= @meters < to
 }
 
 pub spec fn Runner.has_crossed(self, mat: Mat) -> Bool {
@@ -99,7 +99,7 @@ pub spec fn Runner.was_seen_by(self, mat: Mat) -> Bool {
 pub spec fn Runner.has_run_on_from(self, was: Runner) -> Bool {
   identical(self, was)
     or (was.state is :waiting | :running
-      and @state is not :absent | :waiting | :picked_up | :aided
+      and @state is not :absent | :waiting | :swept | :aided
       and @meters >= was.meters
       and @unread_mats == was.unread_mats)
 }

@@ -75,13 +75,13 @@ test "someone who sits down behind a team waits for the closing vehicle" {
   expect pickups_until(edit race, 9 * 60 + 35) == ["1112 at 09:32"]
   expect race.truth().runners[2439].state == :running
   expect pickups_until(edit race, 9 * 60 + 36).is_empty()
-  expect race.truth().runners[2439].state == :resting
+  expect race.truth().runners[2439].state == :sitting
 
   expect pickups_until(edit race, 11 * 60 + 31).is_empty()
   expect race.desk.teams.searches == [Search { team: 0, leg: 3, sent: 550, ends: 580, aboard: 2 }]
-  expect race.truth().runners[2439].state == :resting
+  expect race.truth().runners[2439].state == :sitting
   race.run_until(11 * 60 + 32)
-  expect race.truth().runners[2439].state == :picked_up
+  expect race.truth().runners[2439].state == :swept
 }
 
 test "the closing vehicle wins a tie" {
@@ -90,9 +90,9 @@ test "the closing vehicle wins a tie" {
   expect early.truth().runners[5762].meters == 8288
 
   late.run_until(10 * 60 + 10)
-  expect late.truth().runners[5762].state == :resting
+  expect late.truth().runners[5762].state == :sitting
   late.run_until(10 * 60 + 11)
-  expect late.truth().runners[5762].state == :picked_up
+  expect late.truth().runners[5762].state == :swept
   late.run_until(10 * 60 + 20)
   expect late.desk.teams.searches[0].aboard == 0 and late.truth().aided() == 0
 }
@@ -117,7 +117,7 @@ fn busy_day(seed: Int) -> Race {
 
 fn is_the_same_but_for_aid(runner: Runner, unaided: Runner) -> Bool {
   if runner.state != :aided { return runner == unaided }
-  unaided.state is :resting | :picked_up and runner.meters == unaided.meters
+  unaided.state is :sitting | :swept and runner.meters == unaided.meters
 }
 
 test "searches change nobody's finish, no table's water and no street's offer" {

@@ -19,7 +19,7 @@ pub view ReviewScreen(race: Race) {
         <h2>{headline(thirsty_runners(race), Street.all.size - streets_on_time(race))}</h2>
         if was_swept_hard(race) {
           <p class="caveat">
-            "The closing vehicle took {race.truth().picked_up().with_commas()} runners off the course."
+            "The closing vehicle took {race.truth().swept().with_commas()} runners off the course."
           </p>
         }
       </hgroup>
@@ -64,7 +64,7 @@ view Results(race: Race) {
       "{@untended.finishers.with_commas()} if you'd given no orders"
     </Result>
     <Result label="Known withdrawals" figure={@tally.withdrawals.with_commas()}>
-      "{race.truth().picked_up().with_commas()} by the closing vehicle"
+      "{race.truth().swept().with_commas()} by the closing vehicle"
     </Result>
     <Result label="Not accounted for" figure={@tally.unaccounted.with_commas()}>
       "{slipped_away(race).with_commas()} went home without a word"

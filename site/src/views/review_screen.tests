@@ -34,7 +34,7 @@ test "the review tells what really happened" {
   refusals = real.runners.sum(runner => runner.dry_tables).with_commas()
   figures = [
     real.runners.count(runner => runner.state == :finished),
-    real.runners.count(runner => runner.state is :withdrawn | :picked_up),
+    real.runners.count(runner => runner.state is :withdrawn | :swept),
     real.runners.count(runner => runner.state == :went_home),
   ].map(count => count.with_commas())
   expect text_of(tab, ".review h2")
@@ -42,13 +42,13 @@ test "the review tells what really happened" {
   expect tab.texts(css("header + .results .figure"))
     == [refusals, "4 of 9", figures[0], figures[1], figures[2]]
   expect text_of(tab, ".caveat")
-    == "The closing vehicle took {real.picked_up().with_commas()} runners off the course."
+    == "The closing vehicle took {real.swept().with_commas()} runners off the course."
   untended = race_at("17:00").truth().runners
   expect tab.texts(css("header + .results .aside")) == [
     "{untended.sum(runner => runner.dry_tables).with_commas()} if you'd given no orders",
     "9 reopened by 13:00",
     "{untended.count(runner => runner.state == :finished).with_commas()} if you'd given no orders",
-    "{real.picked_up().with_commas()} by the closing vehicle",
+    "{real.swept().with_commas()} by the closing vehicle",
     "{figures[2]} went home without a word",
   ]
 

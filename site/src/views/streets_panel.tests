@@ -78,7 +78,7 @@ test "the runners whom a fast vehicle would overtake are foretold to within a tw
   tab.click("Fast")
   foretold =
     text_of(tab, ".vehicle .hint").replace(",", "").words().list().filter_map(word => word.to_int())
-  really = race_at("17:00", orders: [order_at("09:00", :change_gear(:fast))]).truth().picked_up()
+  really = race_at("17:00", orders: [order_at("09:00", :change_gear(:fast))]).truth().swept()
   expect foretold.size == 1 and (foretold[0] - really).abs() * 20 <= really
 }
 
