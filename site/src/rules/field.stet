@@ -1,4 +1,5 @@
 // Where the runners really are. The console never looks here, and hears only the signals.
+// A minute is played up to `now`, so that's the time that the desk's clock shows afterward.
 import random
 import ./clock { Minute, Second }
 import ./course { Mat, Station, course_meters, finish_mat, mat_meters }
@@ -12,7 +13,7 @@ const hand_count_delay = 20
 
 pub type News = read(mat: Mat, second: Second) | withdrawal
 
-// News of a runner, which reaches the console at the end of the minute that it's `due`.
+// News of a runner, which reaches the console when its clock gets to `due`.
 pub data Signal { runner: Int, news: News, due: Minute }
 
 pub type Field {
@@ -107,9 +108,9 @@ pub fn Field.aided(self) -> Int { @runners.count(runner => runner.state == :aide
 
 pub fn Field.restock(edit self, station: Station, cups: Int) { @tables[Int(station)].restock(cups) }
 
-// Plays out the minute that begins at `now`.
+// Plays out the minute that ends at `now`.
 pub fn Field.run_a_minute(edit self, now: Minute, schedule: Schedule, celsius: F64) {
-  proved require now >= 0
+  proved require now >= 1
   claim @runners.size == old @runners.size and @keeps_signals_of(old self)
   claim every i, was in old @runners { @has_news_of(i, was, now) }
   claim @aided() == (old self).aided()
@@ -117,7 +118,7 @@ pub fn Field.run_a_minute(edit self, now: Minute, schedule: Schedule, celsius: F
   // Each runner starts in the minute that they reach the line.
   claim every runner in @runners {
     if runner.state == :waiting {
-      schedule.gun(runner.wave) * 60 + runner.seconds_behind_gun >= (now + 1) * 60
+      schedule.gun(runner.wave) * 60 + runner.seconds_behind_gun >= now * 60
     }
   }
 
@@ -129,7 +130,7 @@ pub fn Field.run_a_minute(edit self, now: Minute, schedule: Schedule, celsius: F
     match @runners[i].state {
       :waiting => @start(i, now, schedule, celsius)
       :running => if @runners[i].endure(celsius) {
-        @run(i, now * 60, celsius)
+        @run(i, (now - 1) * 60, celsius)
       } else {
         @drop_out(i, now)
       }
@@ -142,20 +143,22 @@ fn Field.start(edit self, i: Int, now: Minute, schedule: Schedule, celsius: F64)
   proved require 0 <= i < @runners.size and @runners[i].state == :waiting
   claim @has_moved_only(i, old self) and @has_news_of(i, (old @runners)[i], now)
   claim if @runners[i].state == :waiting {
-    schedule.gun(@runners[i].wave) * 60 + @runners[i].seconds_behind_gun >= (now + 1) * 60
+    schedule.gun(@runners[i].wave) * 60 + @runners[i].seconds_behind_gun >= now * 60
   }
 
   second = schedule.gun(@runners[i].wave) * 60 + @runners[i].seconds_behind_gun
-  if second / 60 > now { return }
+  if second >= now * 60 { return }
   @runners[i].state = :running
   @cross_mat(i, 0, second)
   @run(i, second, celsius)
 }
 
+fn end_of_minute(second: Second) -> Minute { second / 60 + 1 }
+
 // Moves a runner from this second to the end of its minute.
 fn Field.run(edit self, i: Int, second: Second, celsius: F64) {
   proved require 0 <= i < @runners.size and @runners[i].state == :running and second >= 0
-  claim @has_moved_only(i, old self) and @has_news_of(i, (old @runners)[i], second / 60)
+  claim @has_moved_only(i, old self) and @has_news_of(i, (old @runners)[i], end_of_minute(second))
 
   seconds = 60 - second % 60
   stride = (@runners[i].speed(celsius) * F64(seconds) / 60.0).round().to_int_clamped(1, 1000)
@@ -167,7 +170,7 @@ fn Field.run(edit self, i: Int, second: Second, celsius: F64) {
   for mat in 1..=finish_mat {
     invariant every passed in 1..mat {
       if from < mat_meters(passed) and @runners[i].was_seen_by(passed) {
-        @has_read_due(i, passed, second / 60)
+        @has_read_due(i, passed, end_of_minute(second))
       }
     }
 
@@ -186,18 +189,18 @@ fn Field.cross_mat(edit self, i: Int, mat: Mat, second: Second) {
   claim identical(@runners, old @runners)
     and identical(@tables, old @tables)
     and @keeps_signals_of(old self)
-  claim if @runners[i].was_seen_by(mat) { @has_read_due(i, mat, second / 60) }
-  claim if mat == finish_mat { @has_read_due(i, mat, second / 60 + 20) }
+  claim if @runners[i].was_seen_by(mat) { @has_read_due(i, mat, end_of_minute(second)) }
+  claim if mat == finish_mat { @has_read_due(i, mat, end_of_minute(second) + 20) }
 
   is_unread = @runners[i].unread_mats.has(mat)
   if is_unread and mat != finish_mat { return }
-  due = second / 60 + (if is_unread { hand_count_delay } else { 0 })
+  due = end_of_minute(second) + (if is_unread { hand_count_delay } else { 0 })
   @signals.push(Signal { runner: i, news: :read(mat, second), due })
 }
 
-fn Field.drink(edit self, i: Int, station: Station, now: Minute, celsius: F64) {
+fn Field.drink(edit self, i: Int, station: Station, minute: Minute, celsius: F64) {
   edit runner = @runners[i]
-  if not @tables[Int(station)].serve(runner.cups_wanted(celsius), now) { runner.dry_tables += 1 }
+  if not @tables[Int(station)].serve(runner.cups_wanted(celsius), minute) { runner.dry_tables += 1 }
 }
 
 fn Field.drop_out(edit self, i: Int, now: Minute) {
@@ -212,7 +215,7 @@ fn Field.drop_out(edit self, i: Int, now: Minute) {
     }
     :sits_down => {
       runner.state = :sitting
-      runner.sat_down = now + 1
+      runner.sat_down = now
     }
     :slips_away => runner.state = :went_home
   }
@@ -226,7 +229,7 @@ pub fn Field.sweep(edit self, vehicle_meters: Int, now: Minute) {
     is_overtaken = was.state is :running | :sitting and was.meters < vehicle_meters
     identical(
       @runners[i],
-      if is_overtaken { Runner { ..was, state: :swept, boarded: now + 1 } } else { was },
+      if is_overtaken { Runner { ..was, state: :swept, boarded: now } } else { was },
     )
   }
 
@@ -240,7 +243,7 @@ pub fn Field.sweep(edit self, vehicle_meters: Int, now: Minute) {
   for i, edit runner in @runners {
     if runner.is_on_the_road() and runner.meters < vehicle_meters {
       runner.state = :swept
-      runner.boarded = now + 1
+      runner.boarded = now
       @signals.push(Signal { runner: i, news: :withdrawal, due: now })
     }
   }
@@ -278,7 +281,7 @@ pub fn Field.aid(edit self, from: Int, to: Int, seats: Int, now: Minute) -> Int 
     invariant @has_only_aided(old self, now) and @aided() == (old self).aided() + taken
 
     @runners[i].state = :aided
-    @runners[i].boarded = now + 1
+    @runners[i].boarded = now
     @signals.push(Signal { runner: i, news: :withdrawal, due: now })
     taken += 1
   }
@@ -294,7 +297,7 @@ pub spec fn Field.has_only_aided(self, before: Field, now: Minute) -> Bool {
     and every i, was in before.runners {
       identical(@runners[i], was)
         or (was.state == :sitting
-          and identical(@runners[i], Runner { ..was, state: :aided, boarded: now + 1 })
+          and identical(@runners[i], Runner { ..was, state: :aided, boarded: now })
           and @signals.has(Signal { runner: i, news: :withdrawal, due: now }))
     }
 }

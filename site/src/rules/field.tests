@@ -19,7 +19,7 @@ fn lone_runner(unread_mats: List<Mat> = [], stamina: F64 = 9.0, exit: Exit = :si
 }
 
 fn Field.run_until(edit self, end: Minute) {
-  for now in 470..end { @run_a_minute(now, Schedule(), 15.0) }
+  for now in 471..=end { @run_a_minute(now, Schedule(), 15.0) }
 }
 
 test "a mat reads a runner in the second that they reach it, unless it misses them" {
@@ -36,10 +36,10 @@ test "a finisher whom the mat missed is reported by hand, 20 minutes later" {
   var field = lone_runner(unread_mats: [finish_mat])
   field.run_until(12 * 60)
 
-  // They finish at 11:31.
+  // They finish in the minute that ends at 11:32.
   expect field.runners[0].state == :finished
-  expect field.take_signals(11 * 60 + 50).size == 9
-  expect field.take_signals(11 * 60 + 51).size == 1 and field.signals.is_empty()
+  expect field.take_signals(11 * 60 + 51).size == 9
+  expect field.take_signals(11 * 60 + 52).size == 1 and field.signals.is_empty()
 }
 
 test "the console hears of a dropout from a marshal or the closing vehicle, or never" {

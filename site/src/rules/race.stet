@@ -61,7 +61,7 @@ pub type Race {
     track = @desk.ledger.tracks[i]
     (runner.state != :finished
         or track.reads[finish_mat] is not none
-        or @field.has_read_due(i, finish_mat, @desk.now + 19))
+        or @field.has_read_due(i, finish_mat, @desk.now + 20))
       and (runner.state != :withdrawn or track.has_withdrawn or @field.has_withdrawal_to_report(i))
   }
   // No report is outstanding once the closing vehicle is in.
@@ -199,10 +199,10 @@ pub fn Race.run_until(edit self, minute: Minute) {
 }
 
 fn Race.run_a_minute(edit self) {
-  minute = copy @desk.now
-  @field.run_a_minute(minute, @desk.schedule, @plan.morning.celsius(minute))
+  celsius = @plan.morning.celsius(@desk.now)
   @desk.pass_a_minute(@plan.morning)
-  @field.sweep(@desk.closure.vehicle_meters, minute)
+  @field.run_a_minute(@desk.now, @desk.schedule, celsius)
+  @field.sweep(@desk.closure.vehicle_meters, @desk.now)
 
   // The teams come after the closing vehicle, which wins a tie.
   ride_searches(edit @field, edit @desk)
@@ -213,7 +213,7 @@ fn Race.run_a_minute(edit self) {
   prove every i, runner in @field.runners {
     every mat: Mat {
       if runner.was_seen_by(mat) {
-        @desk.ledger.tracks[i].reads[mat] is not none or @field.has_read_due(i, mat, minute)
+        @desk.ledger.tracks[i].reads[mat] is not none or @field.has_read_due(i, mat, @desk.now)
       }
     }
   }
@@ -223,16 +223,16 @@ fn Race.run_a_minute(edit self) {
     track = @desk.ledger.tracks[i]
     (runner.state != :finished
         or track.reads[finish_mat] is not none
-        or @field.has_read_due(i, finish_mat, @desk.now + 19))
+        or @field.has_read_due(i, finish_mat, @desk.now + 20))
       and (runner.state != :withdrawn or track.has_withdrawn or @field.has_withdrawal_to_report(i))
   }
 
-  pass_on_news(edit @field, edit @desk, minute)
+  pass_on_news(edit @field, edit @desk)
 }
 
 fn ride_searches(edit field: Field, edit desk: Desk) {
   // Searching changes nobody who isn't sitting, no table, and nothing at the desk but the teams.
-  claim field.has_only_aided(old field, desk.now - 1)
+  claim field.has_only_aided(old field, desk.now)
   claim desk.differs_only_in_teams(old desk)
   claim desk.teams.has_same_searches_as((old desk).teams)
   claim field.aided() - (old field).aided()
@@ -253,7 +253,7 @@ fn ride_searches(edit field: Field, edit desk: Desk) {
     (from, to) = (search.meters_at(desk.now - 1), search.meters_at(desk.now))
     prove every meters: Int { search.passes(meters, desk.now) == (from <= meters < to) }
     prove every meters in from..to { desk.teams.has_passed(meters, desk.now) }
-    desk.hear_team(i, field.aid(from, to, seats - search.aboard, desk.now - 1))
+    desk.hear_team(i, field.aid(from, to, seats - search.aboard, desk.now))
     prove has_left_nobody(desk.teams.searches[i], field, desk.now)
   }
 }
@@ -276,18 +276,18 @@ fn unload_vans(edit field: Field, fleet: Fleet, now: Minute) {
   for station in Station.all { field.restock(station, fleet.cups_arriving(station, now)) }
 }
 
-fn pass_on_news(edit field: Field, edit desk: Desk, minute: Minute) {
+fn pass_on_news(edit field: Field, edit desk: Desk) {
   proved require desk.ledger.tracks.size == field.runners.size
   spec is_last_call = (old desk).closure.is_at_finish()
-  spec due = (old field).signals.filter(signal => is_last_call or signal.due <= minute)
+  spec due = (old field).signals.filter(signal => is_last_call or signal.due <= (old desk).now)
   claim has_entered(desk.ledger, due, (old desk).ledger)
   claim field.signals
-    == (old field).signals.filter(signal => not is_last_call and signal.due > minute)
+    == (old field).signals.filter(signal => not is_last_call and signal.due > (old desk).now)
   claim identical(field.runners, old field.runners) and identical(field.tables, old field.tables)
   claim desk.can_follow(old desk) and desk.has_only_listened(old desk)
 
   // Marshals hand in their last reports when the closing vehicle comes in.
-  due_by = if desk.closure.is_at_finish() { Int.max_value() } else { minute }
+  due_by = if desk.closure.is_at_finish() { Int.max_value() } else { desk.now }
   signals = field.take_signals(due_by)
   for at, signal in signals {
     invariant has_entered(desk.ledger, signals[..at], (old desk).ledger)

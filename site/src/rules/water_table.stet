@@ -31,8 +31,9 @@ pub fn WaterTable.restock(edit self, cups: Int) {
   @is_turning_away = false
 }
 
-// Gives a runner what they want, or what's left. Returns false if there was nothing.
-pub fn WaterTable.serve(edit self, wanted: Int, now: Minute) -> Bool {
+// Gives a runner who comes during `minute` what they want, or what's left. Returns false if there
+// was nothing.
+pub fn WaterTable.serve(edit self, wanted: Int, minute: Minute) -> Bool {
   require wanted >= 1
   claim result == (old @cups > 0)
   claim @cups == max(old @cups - wanted, 0) and @supplied == old @supplied
@@ -40,7 +41,7 @@ pub fn WaterTable.serve(edit self, wanted: Int, now: Minute) -> Bool {
     == (old @shortages).sum(it => it.runners) + (if result { 0 } else { 1 })
 
   if @cups == 0 {
-    @turn_away(now)
+    @turn_away(minute)
     return false
   }
 
@@ -50,16 +51,16 @@ pub fn WaterTable.serve(edit self, wanted: Int, now: Minute) -> Bool {
   true
 }
 
-fn WaterTable.turn_away(edit self, now: Minute) {
+fn WaterTable.turn_away(edit self, minute: Minute) {
   require @cups == 0
 
   if not @is_turning_away {
-    @shortages.push(Shortage { from: now, until: now, runners: 0 })
+    @shortages.push(Shortage { from: minute, until: minute, runners: 0 })
   }
 
   @is_turning_away = true
   edit shortage = @shortages[@shortages.size - 1]
-  shortage.until = now + 1
+  shortage.until = minute + 1
   shortage.runners += 1
 }
 
