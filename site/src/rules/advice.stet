@@ -5,7 +5,7 @@ import ./desk { Desk, Order }
 import ./marks { likely_stopped }
 import ./outlook { Outlook }
 import ./survey { Missing }
-import ./teams { minutes_to_search }
+import ./teams { minutes_to_search, whole_search_minutes }
 
 // A smaller shortage is within the estimate's error, and isn't worth a van.
 const least_cups_to_save = 25
@@ -79,9 +79,7 @@ pub fn advise(desk: Desk, outlooks: [Outlook], missing: [Missing]) -> List<Advic
     if it is :search(leg, _) { is_ahead_at_far_mat(desk, leg) }
   }
 
-  // A search comes last, and is advised whenever a team could go in time to someone who has likely
-  // stopped.
-  claim every i, it in result { it is not :search(_, _) or i == result.size - 1 }
+  // A search is advised whenever a team could go in time to someone who has likely stopped.
   claim match result.last() {
     some(:search(leg, stopped)) => is_neediest(desk, missing, leg, stopped)
     else => every leg: Leg {
@@ -119,7 +117,7 @@ fn street_advice(desk: Desk, street: Street) -> Advice? {
 
 // When a team that's sent now reaches the far mat, the closing vehicle is still short of it.
 spec fn is_ahead_at_far_mat(desk: Desk, leg: Leg) -> Bool {
-  team_arrives = desk.now + (if leg == 8 { 19 } else { 30 })
+  team_arrives = desk.now + whole_search_minutes(leg)
   minutes_driven = max(team_arrives - max(desk.now, desk.schedule.gun(:gold) + 10), 0)
   desk.closure.vehicle_meters + desk.closure.gear.meters_a_minute * minutes_driven
     < mat_meters(leg + 1)

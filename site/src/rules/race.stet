@@ -57,13 +57,7 @@ pub type Race {
   // It has each mat's read, and each pickup, by the end of the minute.
   claim every i, runner in @field.runners { is_up_to_date(@desk.ledger.tracks[i], runner) }
   // A marshal's report can be late, but it's never lost.
-  claim every i, runner in @field.runners {
-    track = @desk.ledger.tracks[i]
-    (runner.state != :finished
-        or track.reads[finish_mat] is not none
-        or @field.has_read_due(i, finish_mat, @desk.now + 20))
-      and (runner.state != :withdrawn or track.has_withdrawn or @field.has_withdrawal_to_report(i))
-  }
+  claim has_lost_no_report(@field, @desk.ledger, @desk.now)
   // No report is outstanding once the closing vehicle is in.
   claim if @desk.closure.is_at_finish() { @field.signals.is_empty() }
   // A table has been supplied with its opening stock and the loads that have reached it, and no
@@ -95,6 +89,20 @@ spec fn is_true_of(track: Track, runner: Runner) -> Bool {
 spec fn is_up_to_date(track: Track, runner: Runner) -> Bool {
   (runner.state is not :swept | :aided or track.has_withdrawn) and every mat: Mat {
     if runner.was_seen_by(mat) { track.reads[mat] is not none }
+  }
+}
+
+// Each finish and each withdrawal is in the ledger, or else on its way. The hand count at the
+// finish takes 20 minutes.
+spec fn has_lost_no_report(field: Field, ledger: Ledger, now: Minute) -> Bool {
+  require ledger.tracks.size == field.runners.size
+
+  every i, runner in field.runners {
+    track = ledger.tracks[i]
+    (runner.state != :finished
+        or track.reads[finish_mat] is not none
+        or field.has_read_due(i, finish_mat, now + 20))
+      and (runner.state != :withdrawn or track.has_withdrawn or field.has_withdrawal_to_report(i))
   }
 }
 
@@ -199,6 +207,9 @@ pub fn Race.run_until(edit self, minute: Minute) {
 }
 
 fn Race.run_a_minute(edit self) {
+  claim @desk.now == old @desk.now + 1
+  claim @orders == old @orders and @desk.has_same_orders_as(old @desk)
+
   celsius = @plan.morning.celsius(@desk.now)
   @desk.pass_a_minute(@plan.morning)
   @field.run_a_minute(@desk.now, @desk.schedule, celsius)
@@ -219,13 +230,7 @@ fn Race.run_a_minute(edit self) {
   }
 
   // The teams have lost no marshal's report.
-  prove every i, runner in @field.runners {
-    track = @desk.ledger.tracks[i]
-    (runner.state != :finished
-        or track.reads[finish_mat] is not none
-        or @field.has_read_due(i, finish_mat, @desk.now + 20))
-      and (runner.state != :withdrawn or track.has_withdrawn or @field.has_withdrawal_to_report(i))
-  }
+  prove has_lost_no_report(@field, @desk.ledger, @desk.now)
 
   pass_on_news(edit @field, edit @desk)
 }

@@ -38,9 +38,15 @@ pub spec fn Search.passes(self, meters: Int, minute: Minute) -> Bool {
     and minute <= @ends
 }
 
+// A team takes 10 minutes to reach its leg, and 20 to ride 5 km. The last leg is only 2,195 meters,
+// so it's ridden in 9.
+pub spec fn whole_search_minutes(leg: Leg) -> Int {
+  10 + (if leg == 8 { 9 } else { 20 })
+}
+
 // The minutes from sending a team until it has ridden the whole leg.
 pub fn minutes_to_search(leg: Leg) -> Int {
-  claim result == (if leg == 8 { 19 } else { 30 })
+  claim result == whole_search_minutes(leg)
 
   transfer + (mat_meters(leg + 1) - mat_meters(leg)).ceil_div(meters_a_minute)
 }

@@ -162,6 +162,7 @@ fn model_search(
     if aboard == 4 { return (aboard, minute) }
   }
 
+  // It takes 10 minutes to get there, and 20 to ride a leg, or 9 for the short last one.
   (aboard, sent + (if leg == 8 { 19 } else { 30 }))
 }
 
