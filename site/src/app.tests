@@ -1,7 +1,38 @@
-import test_tabs { css, open_tab }
-import ./helpers { attribute_of, open_console, race_at, run_to, text_of }
+import test_tabs { becomes_true, css, open_tab, wait }
+import ./helpers { attribute_of, clock, open_console, race_at, run_to, text_of }
 
 with test_tabs
+
+test "the first rehearsal in README.md goes just as it says" {
+  set_time_limit(240s)
+  tab = open_tab("/")
+  tab.set_frame_rate(4)
+  expect clock(tab) == "07:50" and tab.attribute("Hot", "aria-pressed") == "true"
+  tab.click("Begin the rehearsal")
+  wait(10s)
+  expect text_of(tab, ".clock, .decisions strong")
+    == "08:10 | Heat warning: 31 °C by noon | Ropery runs dry by 09:13"
+
+  tab.click("Send van")
+  expect text_of(tab, ".vans li:first-child") == "Ropery ready 09:28"
+  expect text_of(tab, ".advice strong") == "Chapel runs dry by 09:42"
+
+  tab.type("When there's a decision", "Decide for me")
+  for button in ["20 min/s", "Run"] { tab.click(button) }
+  expect becomes_true(30s, () => tab.is_visible("Rehearse again"))
+  expect text_of(tab, ".clock, .review h2")
+    == "15:19 | 628 runners found a table dry, but every street reopened on time."
+  expect tab.texts(css(".results :is(dt, dd)")).chunks(3).map(row => row.join(" | ")) == [
+    "Times a table turned a runner away | 628 | 12,080 if you'd given no orders",
+    "Streets on time | 9 of 9 | 9 reopened by 15:19",
+    "Finishers, of 5,818 starters | 5,492 | 4,705 if you'd given no orders",
+    "Known withdrawals | 306 | 25 by the closing vehicle",
+    "Not accounted for | 20 | 20 went home without a word",
+    "Sat down by the road | 58 | 56 picked up by aid teams, 2 by the closing vehicle, and 0 never reached",
+    "Longest wait | 2 h 12 | 3 h 53 without your searches",
+    "Waited over an hour | 20 | 52 without your searches",
+  ]
+}
 
 test "a wave leaves its pen at its gun, and shows on the map" {
   tab = open_console()
